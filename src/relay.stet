@@ -1,0 +1,51 @@
+// Relay paths, and the rules for when one is void and when a copy confirms one.
+
+// A station that a path names. A used hop relayed the copy, and an unused one was only asked to.
+pub data Hop { call: Text, is_used: Bool }
+
+// The hops are in order of travel, from the originating station to the gateway.
+pub data RelayPath { hops: List<Hop> }
+
+pub spec fn lists_used_after_unused(hops: [Hop]) -> Bool {
+  any later in 0..hops.size {
+    hops[later].is_used and any earlier in 0..later { not hops[earlier].is_used }
+  }
+}
+
+pub fn RelayPath.is_void(self) -> Bool {
+  claim result == lists_used_after_unused(@hops)
+
+  first_unused = @hops.find_where(hop => not hop.is_used) else return false
+  @hops[first_unused..].any(hop => hop.is_used)
+}
+
+// The hops that the copy really went through.
+pub fn RelayPath.used_hops(self) -> List<Hop> { @hops.filter(hop => hop.is_used) }
+
+// A trace or a hop log that's there, but can't be read.
+pub type Damage = trace | hop_log
+
+// All that one copy says about its route: a path from its trace headers, and one from each hop log.
+pub data Evidence { paths: List<RelayPath> = [], damage: List<Damage> = [] }
+
+// A copy took just one route, so all its paths have to name the same used hops.
+pub fn Evidence.agrees(self) -> Bool {
+  claim result == every a in @paths {
+    every b in @paths { a.used_hops() == b.used_hops() }
+  }
+
+  first = @paths.first() else return true
+  route = first.used_hops()
+  @paths.all(path => path.used_hops() == route)
+}
+
+// Whether the copy confirms its paths. Damage rules that out, since what couldn't be read might
+// have been void or have named another route.
+pub fn Evidence.is_sound(self) -> Bool {
+  claim result
+    == (@damage.is_empty()
+      and @agrees()
+      and every path in @paths { not lists_used_after_unused(path.hops) })
+
+  @damage.is_empty() and @agrees() and not @paths.any(path => path.is_void())
+}
