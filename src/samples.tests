@@ -1,9 +1,16 @@
 // Short ways for tests to write their inputs.
-import ./relay { Hop, RelayPath }
+import ./bulletin { BulletinCopy, BulletinId }
+import ./relay { Evidence, Hop, RelayPath }
 
 // Builds a path from words such as "A* B", where a star marks a used hop.
 pub fn path_of(words: Str) -> RelayPath {
   RelayPath {
     hops: words.words().map(word => Hop { call: word.trim_suffix("*"), is_used: word.has('*') }),
   }
+}
+
+// A copy with no arrival, no path and no text, for a test to fill in.
+pub fn bare_copy(position: Int, number: Str = "1", station: Str = "W1AW") -> BulletinCopy {
+  id = BulletinId { number, station }
+  BulletinCopy { position, id, arrival: none, evidence: Evidence {}, text: "" }
 }
