@@ -1,0 +1,74 @@
+// Merges the copies of one bulletin into its record.
+import ./bulletin { BulletinCopy }
+import ./relay { RelayPath, lists_used_after_unused }
+
+pub data Arrival { time: Moment, position: Int }
+
+// In a tie, this names the copy that comes first in the mailbox.
+pub fn earliest_arrival(copies: [BulletinCopy]) -> Arrival? {
+  claim (result is none) == every found in copies { found.arrival is none }
+  claim if result is some(earliest) {
+    any found in copies {
+      found.arrival == earliest.time and found.position == earliest.position
+    }
+  }
+
+  claim every found in copies {
+    if found.arrival is some(time) { result is some(earliest) and earliest.time <= time }
+  }
+
+  copies
+    .filter_map(found => found.arrival.map(time => Arrival { time, position: found.position }))
+    .min_by(arrival => arrival.time)
+}
+
+pub type Standing = confirmed | unconfirmed | void
+
+// A path's standing, and the positions of the copies that list it.
+pub data Listing { standing: Standing, positions: List<Int> }
+
+fn confirmed_paths(copies: [BulletinCopy]) -> Set<RelayPath> {
+  claim every path: RelayPath {
+    result.has(path)
+      == any found in copies { found.evidence.paths.has(path) and found.evidence.is_sound() }
+  }
+
+  var confirmed = Set<RelayPath>()
+  for found in copies {
+    if found.evidence.is_sound() { confirmed.extend(found.evidence.paths) }
+  }
+
+  confirmed
+}
+
+fn standing_of(path: RelayPath, confirmed: Set<RelayPath>) -> Standing {
+  if path.is_void() { :void } else if confirmed.has(path) { :confirmed } else { :unconfirmed }
+}
+
+// The paths are in the order that the mailbox first lists them.
+pub fn distinct_paths(copies: [BulletinCopy]) -> Map<RelayPath, Listing> {
+  claim every path: RelayPath {
+    result.has(path) == any found in copies { found.evidence.paths.has(path) }
+  }
+
+  claim every path, listing in result {
+    (listing.standing == :void) == lists_used_after_unused(path.hops)
+  }
+
+  claim every path, listing in result {
+    (listing.standing == :confirmed)
+      == any found in copies { found.evidence.paths.has(path) and found.evidence.is_sound() }
+  }
+
+  confirmed = confirmed_paths(copies)
+  var paths = Map<RelayPath, Listing>()
+  for found in copies {
+    for path in found.evidence.paths {
+      standing = standing_of(path, confirmed)
+      edit positions = paths.get_or_insert(path, Listing { standing, positions: [] }).positions
+      if positions.last() != found.position { positions.push(found.position) }
+    }
+  }
+
+  paths
+}
