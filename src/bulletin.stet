@@ -24,6 +24,7 @@ pub table Reason | message: Str {
   malformed      | "its headers or MIME parts are malformed or cut short"
   unidentified   | "it doesn't give both a bulletin number and an originating station"
   ambiguous      | "it gives more than one bulletin number or originating station"
+  garbled        | "its bulletin number or originating station is garbled"
   undecodable    | "its text can't be decoded"
 }
 

@@ -1,0 +1,38 @@
+fn id_in(header: Str) -> (Text, Text) {
+  id = read(Headers.parse("{header}\n\n"))
+  (id.number, id.station)
+}
+
+test "the headers name the bulletin, ahead of the subject" {
+  expect id_in("x-bulletin-number:  42 \nX-Origin-Station: w1aw\nSubject: Bulletin 7 de K1AB")
+    == ("42", "w1aw")
+  expect id_in("X-Bulletin-Number: 42\nX-Origin-Station:\nSubject: Bulletin 7 de K1AB")
+    == ("42", "K1AB")
+}
+
+test "the subject names the bulletin if the headers don't" {
+  subject = each(
+    "Bulletin 42 de W1AW",
+    "BULLETIN 42 FROM W1AW: Flood",
+    "[net] [a:b] bulletin 42 de W1AW, flood",
+    "=?utf-8?Q?Bulletin_42_de_W1AW?=",
+  )
+  expect id_in("Subject: {subject}") == ("42", "W1AW")
+}
+
+test "other mail isn't a bulletin" {
+  subject = each("", "Re: Bulletin 42 de W1AW", "Bulletin board from Ann", "Bulletin 42 de .", "[a")
+  expect id_in("Subject: {subject}") fails Reason.unidentified
+  expect id_in("X-Bulletin-Number: 42") fails Reason.unidentified
+}
+
+test "a repeated header has to agree with itself" {
+  header = "X-Bulletin-Number: 42\nX-Origin-Station: W1AW"
+  expect id_in("{header}\nX-Origin-Station: w1aw") == ("42", "W1AW")
+  expect id_in("{header}\nX-Bulletin-Number: 43") fails Reason.ambiguous
+}
+
+test "a garbled id is refused" {
+  number = each("=?utf-8?Q?4=FF?=", "=?utf-8?Q?4=0A2?=", "4\u{1b}2")
+  expect id_in("X-Bulletin-Number: {number}\nX-Origin-Station: W1AW") fails Reason.garbled
+}
