@@ -1,0 +1,53 @@
+// Reads one mail message as a copy of a bulletin.
+import extra/mbox
+import extra/mime { Headers, Part }
+import ./bulletin { BulletinCopy, Reading, Reason, Unreadable }
+import ./identity
+import ./received
+import ./relay { Evidence }
+
+pub fn read(mail: mbox.Message, position: Int) -> Reading {
+  claim result.position() == position
+
+  (root, problems) = mime.parse(mail.bytes, mime.Limits {})
+  found = {
+    // After any problem a header or a part may be missing, and that one might have voided the path.
+    if not problems.is_empty() { fail Reason.malformed }
+    BulletinCopy {
+      position,
+      id: identity.read(root.headers),
+      arrival: arrival(root.headers, mail.received_at),
+      evidence: Evidence {},
+      text: text_of(root),
+    }
+  } catch reason {
+    subject = root.headers.get_text("Subject") else ""
+    return :unreadable(Unreadable { position, subject, reason })
+  }
+
+  :readable(found)
+}
+
+// The Date header is no arrival, since the sender
+// writes it. Some exporters put the start of 1970 on the separator line when they have no date.
+fn arrival(headers: Headers, on_separator: Moment?) -> Moment? {
+  received.delivery_time(headers)
+    else if on_separator == Moment.epoch() { none } else { on_separator }
+}
+
+fn text_of(root: Part) -> Text {
+  texts = root.body_parts("text/plain").map(part => {
+    _ = part.decoded_body_strict() catch _ { fail Reason.undecodable }
+    part.text_lossy()  // Radio noise that isn't valid in the charset just makes the text differ.
+  })
+
+  normalized(texts.join("\n"))
+}
+
+// Drops what gateways change without changing the words: the kind of line ending, spaces at the
+// end of a line, and blank lines before and after the text.
+fn normalized(text: Str) -> Text {
+  unix_text = text.replace("\r\n", "\n").replace("\r", "\n")
+  trimmed = unix_text.split('\n').map(line => line.trim_end()).join("\n")
+  trimmed.trim_chars("\n")
+}

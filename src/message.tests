@@ -1,0 +1,59 @@
+import time
+
+const id_header = "X-Bulletin-Number: 42\nX-Origin-Station: W1AW\n"
+
+// Reads a message that has a bulletin's id and then `rest`.
+fn copy_of(rest: Str, received_at: Moment? = none) -> BulletinCopy {
+  match read(mbox.Message { bytes: concat([id_header, rest]), received_at }, 1) {
+    :readable(found) => found
+    :unreadable(message) => fail message.reason
+  }
+}
+
+test "the arrival is the last delivery, in UTC" {
+  top = each(
+    "by home; Tue, 5 Jan 2027 09:30:00 -0500",
+    "from gw (a; b (c\\))) by home;\n\t5 Jan 2027 14:30 GMT (queued; retried)",
+  )
+  found =
+    copy_of("Received: {top}\nReceived: by gw; 5 Jan 2027 14:00 +0000\n\n", Moment.epoch() + 1h)
+  expect found.arrival == time.parse("2027-01-05T14:30:00Z")
+}
+
+test "without a usable delivery time, the arrival is the separator line's" {
+  header = each(
+    "Date: 5 Jan 2027 14:00 +0000",
+    "Received: by home; soon",
+    "Received: by home; 5 Jan 2027 14:00",
+    "Received: by home\nReceived: by gw; 5 Jan 2027 14:00 +0000",
+  )
+  expect copy_of("{header}\n\n", Moment.epoch() + 1h).arrival == Moment.epoch() + 1h
+  expect copy_of("{header}\n\n", each(none, Moment.epoch())).arrival is none
+}
+
+test "the text doesn't depend on how it was sent" {
+  rest = each(
+    "\n Café open\n\n73\n",
+    "\r\n\r\n Café open \t\r\n \r\n73\r\n\r\n",
+    "\n Café open\r\r73",
+    "Content-Transfer-Encoding: base64\n\nIENhZsOpIG9wZW4KCjcz\n",
+    "Content-Type: text/plain; charset=iso-8859-1\nContent-Transfer-Encoding: quoted-printable\n\n"
+      + " Caf=E9 op=\nen\n\n73\n",
+    "Content-Type: multipart/alternative; boundary=b\n\n--b\n\n Café open\n\n73\n"
+      + "--b\nContent-Type: text/html\n\n<p>Hi\n--b--\n",
+  )
+  expect copy_of(rest).text == " Café open\n\n73"
+}
+
+test "a damaged message is unreadable" {
+  expect copy_of(
+    "Content-Type: multipart/mixed; boundary=b\n\n--b\n\nCut sh"
+  ) fails Reason.malformed
+  expect copy_of("Content-Transfer-Encoding: rot13\n\nUv\n") fails Reason.undecodable
+  expect copy_of("Content-Transfer-Encoding: base64\n\nSG!k*\n") fails Reason.undecodable
+}
+
+test "an unreadable message keeps its subject" {
+  expect read(mbox.Message { bytes: "Subject: Lunch?\n\nNoon.\n".bytes }, 3)
+    == :unreadable(Unreadable { position: 3, subject: "Lunch?", reason: :unidentified })
+}
