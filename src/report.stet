@@ -1,0 +1,84 @@
+// Writes an audit for the coordinator to read.
+import printf
+import ./audit { Audit }
+import ./bulletin { BulletinCopy }
+import ./record
+import ./texts { Version }
+
+pub fn write<E>(audit: Audit, add: fn([u8]) fails E) {
+  for _, copies in audit.bulletins { add("{record_text(copies)}\n") }
+
+  if not audit.unreadable.is_empty() {
+    add("Unreadable messages:\n")
+    for message in audit.unreadable {
+      subject = if message.subject.is_blank() { "" } else { " \"{printable(message.subject)}\"" }
+      add("  message {message.position}{subject}: {message.reason.message}\n")
+    }
+
+    add("\n")
+  }
+
+  add(summary(audit))
+}
+
+fn summary(audit: Audit) -> Text {
+  messages = audit.message_count.with_noun("message", "messages")
+  copies = copy_count(audit.bulletins.map((_, group) => group.size).sum())
+  bulletins = audit.bulletins.size.with_noun("bulletin", "bulletins")
+  "{messages}: {copies} of {bulletins}, {audit.unreadable.size} unreadable\n"
+}
+
+fn record_text(copies: [BulletinCopy]) -> Text {
+  id = copies[0].id
+  heading = "Bulletin {id.number} from {id.station}: {copy_count(copies.size)}\n"
+  heading + arrival_section(copies) + text_section(copies)
+}
+
+fn arrival_section(copies: [BulletinCopy]) -> Text {
+  earliest = record.earliest_arrival(copies) else return "  Earliest arrival: unknown\n"
+  time = "{earliest.time}".replace(".000Z", "Z")  // Mail's times are in whole seconds.
+  "  Earliest arrival: {time} (message {earliest.position})\n"
+    + line_about("No arrival time", copies, found => found.arrival is none)
+}
+
+fn text_section(copies: [BulletinCopy]) -> Text {
+  comparison = texts.compare(copies)
+  var section = match comparison.common {
+    some(common) => version_text("Text", common)
+    none => "  No text has more copies than every other.\n"
+  }
+
+  for version in comparison.differing { section.add(version_text("Differing text", version)) }
+  section
+}
+
+// The bar keeps a bulletin's own words from passing for lines of the report.
+fn version_text(label: Str, version: Version) -> Text {
+  heading = "  {label} ({message_list(version.positions)}):"
+  if version.text.is_empty() { return "{heading} empty\n" }
+
+  var block = "{heading}\n"
+  for line in version.text.split('\n') {
+    block.add(if line.is_empty() { "    |\n" } else { "    | {printable(line)}\n" })
+  }
+
+  block
+}
+
+// Returns a line that names the copies that `applies` to, or nothing if there are none.
+fn line_about(label: Str, copies: [BulletinCopy], applies: fn(BulletinCopy) -> Bool) -> Text {
+  positions = copies.filter_map(found => if applies(found) { found.position } else { none })
+  if positions.is_empty() { "" } else { "  {label}: {message_list(positions)}\n" }
+}
+
+fn message_list(positions: [Int]) -> Text {
+  numbers = positions.map(position => "{position}").join(", ")
+  if positions.size == 1 { "message {numbers}" } else { "messages {numbers}" }
+}
+
+fn copy_count(count: Int) -> Text { count.with_noun("copy", "copies") }
+
+// Keeps mail from sending commands to the terminal. Tabs are harmless, and line up tables.
+fn printable(line: Str) -> Text {
+  line.split('\t').map(cell => printf.replace_control_chars(cell)).join("\t")
+}
