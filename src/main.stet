@@ -32,5 +32,5 @@ fn main() -> u8 {
     return report_error(3, "the report is incomplete: {e}")
   }
 
-  if audit.unreadable.is_empty() { 0 } else { 1 }
+  if audit.is_complete() { 0 } else { 1 }
 }

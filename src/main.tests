@@ -25,6 +25,7 @@ test "copies merge, and other mail is listed" with scenarios {
     Bulletin 42 from W1AW: 3 copies
       Earliest arrival: 2027-01-05T14:00:00Z (message 3)
       No arrival time: message 4
+      No path: messages 1, 3, 4
       Text (messages 1, 4):
         | Shelter open.
         |
@@ -34,12 +35,33 @@ test "copies merge, and other mail is listed" with scenarios {
 
     Bulletin 43 from W1AW: 1 copy
       Earliest arrival: unknown
+      No path: message 5
       Text (message 5): empty
 
     Unreadable messages:
       message 2 "Lunch?": it doesn't give both a bulletin number and an originating station
 
     5 messages: 4 copies of 2 bulletins, 1 unreadable
+    """
+  expect_report(contents, report, exit_code: 1)
+}
+
+test "a record lists its paths, and keeps a copy whose trace is damaged" with scenarios {
+  contents = ["A*,B*", "A,B*", "a*, b*", "A*,?"]
+    .map(hops => mail("Bulletin 1 de W1AW", "X-Gateway-Trace: {hops}\n\nHi"))
+    .join("")
+  report = """
+    Bulletin 1 from W1AW: 4 copies
+      Earliest arrival: 2027-01-05T15:00:00Z (message 1)
+      Paths:
+        confirmed    A*,B* (messages 1, 3)
+        void         A,B* (message 2)
+      No path: message 4
+      Unreadable trace: message 4
+      Text (messages 1, 2, 3, 4):
+        | Hi
+
+    4 messages: 4 copies of 1 bulletin, 0 unreadable
     """
   expect_report(contents, report, exit_code: 1)
 }

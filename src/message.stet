@@ -2,9 +2,9 @@
 import extra/mbox
 import extra/mime { Headers, Part }
 import ./bulletin { BulletinCopy, Reading, Reason, Unreadable }
+import ./hops
 import ./identity
 import ./received
-import ./relay { Evidence }
 
 pub fn read(mail: mbox.Message, position: Int) -> Reading {
   claim result.position() == position
@@ -17,7 +17,7 @@ pub fn read(mail: mbox.Message, position: Int) -> Reading {
       position,
       id: identity.read(root.headers),
       arrival: arrival(root.headers, mail.received_at),
-      evidence: Evidence {},
+      evidence: hops.evidence_in(root),
       text: text_of(root),
     }
   } catch reason {

@@ -3,6 +3,7 @@ import printf
 import ./audit { Audit }
 import ./bulletin { BulletinCopy }
 import ./record
+import ./relay { RelayPath }
 import ./texts { Version }
 
 pub fn write<E>(audit: Audit, add: fn([u8]) fails E) {
@@ -31,7 +32,7 @@ fn summary(audit: Audit) -> Text {
 fn record_text(copies: [BulletinCopy]) -> Text {
   id = copies[0].id
   heading = "Bulletin {id.number} from {id.station}: {copy_count(copies.size)}\n"
-  heading + arrival_section(copies) + text_section(copies)
+  heading + arrival_section(copies) + path_section(copies) + text_section(copies)
 }
 
 fn arrival_section(copies: [BulletinCopy]) -> Text {
@@ -39,6 +40,23 @@ fn arrival_section(copies: [BulletinCopy]) -> Text {
   time = "{earliest.time}".replace(".000Z", "Z")  // Mail's times are in whole seconds.
   "  Earliest arrival: {time} (message {earliest.position})\n"
     + line_about("No arrival time", copies, found => found.arrival is none)
+}
+
+fn path_section(copies: [BulletinCopy]) -> Text {
+  paths = record.distinct_paths(copies)
+  var section = if paths.is_empty() { "" } else { "  Paths:\n" }
+  for path, listing in paths {
+    standing = listing.standing.name.pad_end("unconfirmed".size)
+    section.add("    {standing}  {path_text(path)} ({message_list(listing.positions)})\n")
+  }
+
+  section
+    + line_about("No path", copies, found => found.evidence.paths.is_empty())
+    + line_about("Unreadable trace", copies, found => found.evidence.damage.has(:trace))
+}
+
+fn path_text(path: RelayPath) -> Text {
+  path.hops.map(hop => if hop.is_used { "{hop.call}*" } else { hop.call }).join(",")
 }
 
 fn text_section(copies: [BulletinCopy]) -> Text {

@@ -1,0 +1,39 @@
+// Recovers a copy's relay paths from its message.
+import extra/mime { Headers, Part }
+import ./relay { Damage, Evidence, Hop, RelayPath }
+
+pub fn evidence_in(root: Part) -> Evidence {
+  var evidence = Evidence {}
+  note(edit evidence, :trace, trace_hops(root.headers))
+  evidence
+}
+
+// `hops` is none if the source is damaged. A source that lists no hops says nothing of the route.
+fn note(edit evidence: Evidence, source: Damage, take hops: List<Hop>?) {
+  match take hops {
+    some(listed) => if not listed.is_empty() { evidence.paths.push(RelayPath { hops: listed }) }
+    none => evidence.damage.push_unique(source)
+  }
+}
+
+// Reads headers such as "X-Gateway-Trace: K1ABC*, WIDE2-1". Each gateway adds its own at the top,
+// so the lowest has the first hops.
+fn trace_hops(headers: Headers) -> List<Hop>? {
+  var hops = List<Hop>()
+  for value in headers.get_all("X-Gateway-Trace").reversed() {
+    if value.is_empty() { continue }
+    for item in (try value.utf8()).split(',') {
+      marked = item.trim()
+      hops.push(try hop(marked.trim_suffix("*"), marked.ends_with("*")))
+    }
+  }
+
+  hops
+}
+
+// A hop may also be an alias, such as WIDE2-1, or a full address, such as W1GW.#CT.USA.
+fn hop(call: Str, is_used: Bool) -> Hop? {
+  is_call = call.bytes.any(byte => byte.is_letter() or byte.is_digit())
+    and call.bytes.all(byte => byte.is_letter() or byte.is_digit() or "-/.#_".has(byte))
+  if is_call { Hop { call: call.upper_ascii(), is_used } } else { none }
+}
