@@ -5,6 +5,10 @@ import ./relay { Damage, Evidence, Hop, RelayPath }
 pub fn evidence_in(root: Part) -> Evidence {
   var evidence = Evidence {}
   note(edit evidence, :trace, trace_hops(root.headers))
+  for part in root.attachments() {
+    if is_hop_log(part) { note(edit evidence, :hop_log, logged_hops(part)) }
+  }
+
   evidence
 }
 
@@ -30,6 +34,35 @@ fn trace_hops(headers: Headers) -> List<Hop>? {
 
   hops
 }
+
+pub fn is_hop_log(part: Part) -> Bool {
+  if part.headers.content_type() == "text/x-hop-log" { return true }
+  name = part.headers.file_name() else return false
+  name.lower_ascii().split('.').any(piece => piece is "hops" | "hoplog" | "hop-log" | "hop_log")
+}
+
+// Reads lines such as "K1ABC used 14:02Z". What follows the second word is a remark.
+fn logged_hops(log: Part) -> List<Hop>? {
+  _ = log.decoded_body_strict() catch _ { return none }
+  text = log.text_lossy()  // A remark may be in any charset, and `hop` refuses a garbled call.
+
+  var hops = List<Hop>()
+  for line in text.trim_prefix("\u{feff}").split_in(line_endings) {
+    if line.is_blank() or line.trim_start().starts_with("#") { continue }
+    [call, state, ..] = line.words().list() else return none
+    is_used = match state.lower_ascii() {
+      "used" => true
+      "unused" => false
+      else => return none
+    }
+
+    hops.push(try hop(call, is_used))
+  }
+
+  hops
+}
+
+const line_endings = ascii_set("\r\n")
 
 // A hop may also be an alias, such as WIDE2-1, or a full address, such as W1GW.#CT.USA.
 fn hop(call: Str, is_used: Bool) -> Hop? {

@@ -24,3 +24,57 @@ test "no path is made from what's left of a damaged trace" {
   expect evidence_of("X-Gateway-Trace: C*\nX-Gateway-Trace: {value}\n\n")
     == Evidence { damage: [:trace] }
 }
+
+// Each part is its header, a blank line and its body.
+fn with_parts(parts: [Str]) -> Text {
+  "X-Gateway-Trace: T*\nContent-Type: multipart/mixed; boundary=b\n\n--b\n\nHi\n"
+    + parts.map(part => "--b\n{part}\n").join("")
+    + "--b--\n"
+}
+
+const log_header = "Content-Type: text/x-hop-log\n"
+
+test "a hop log is known by its type or its name" {
+  header = each(
+    "Content-Type: Text/X-Hop-Log",
+    "Content-Disposition: attachment; filename=HOPS.LOG",
+    "Content-Disposition: inline; filename=hop-log.txt",
+    "Content-Type: application/octet-stream; name=42.hops",
+  )
+  expect evidence_of(with_parts(["{header}\n\nA used"])).paths == [path_of("T*"), path_of("A*")]
+}
+
+test "other attachments aren't hop logs" {
+  part = each(
+    "Content-Disposition: attachment; filename=shops.txt\n\nA used",
+    "Content-Type: message/rfc822\n\nX-Gateway-Trace: B*\n{log_header}\nA used",
+  )
+  expect evidence_of(with_parts([part])) == Evidence { paths: [path_of("T*")] }
+}
+
+test "a hop log has a hop on each line, however it's sent" {
+  part = each(
+    "{log_header}\n\u{feff}# Log\r\n\r\n a USED 14:02Z\r\nB\tunused\r\n",
+    "{log_header}\nA used\rB unused",
+    "{log_header}Content-Transfer-Encoding: base64\n\nQSB1c2VkCkIgdW51c2VkCg==",
+    "Content-Type: multipart/mixed; boundary=c\n\n--c\n{log_header}\nA used\nB unused\n--c--",
+    "\nbegin 644 hops.log\n002!U<V5D\"D(@=6YU<V5D\"@``\n`\nend\n",
+  )
+  expect evidence_of(with_parts([part])) == Evidence { paths: [path_of("T*"), path_of("A* B")] }
+}
+
+test "each hop log is a path of its own" {
+  logs = ["{log_header}\nA unused", "{log_header}\n# Empty", "{log_header}\nB used"]
+  expect evidence_of(with_parts(logs)).paths == [path_of("T*"), path_of("A"), path_of("B*")]
+}
+
+test "no path is made from what's left of a damaged hop log" {
+  rest = each(
+    "\nA used\nB",
+    "\nA used\nB usd",
+    "\nA used\nB* unused",
+    "Content-Transfer-Encoding: base64\n\nQSB1!c2Vk*Cg==",
+  )
+  expect evidence_of(with_parts([log_header + rest]))
+    == Evidence { paths: [path_of("T*")], damage: [:hop_log] }
+}

@@ -66,6 +66,36 @@ test "a record lists its paths, and keeps a copy whose trace is damaged" with sc
   expect_report(contents, report, exit_code: 1)
 }
 
+fn mail_with_log(trace: Str, log: Str) -> Text {
+  mail(
+    "Bulletin 1 de W1AW",
+    "X-Gateway-Trace: {trace}\nContent-Type: multipart/mixed; boundary=b\n\n--b\n\nHi\n"
+      + "--b\nContent-Type: text/plain; name=hops.log\n\n{log}\n--b--",
+  )
+}
+
+test "a hop log is checked against the trace, and is no part of the text" with scenarios {
+  contents =
+    mail_with_log("A*,B", "A used") + mail_with_log("C*", "D used") + mail_with_log("E*", "E")
+  report = """
+    Bulletin 1 from W1AW: 3 copies
+      Earliest arrival: 2027-01-05T15:00:00Z (message 1)
+      Paths:
+        confirmed    A*,B (message 1)
+        confirmed    A* (message 1)
+        unconfirmed  C* (message 2)
+        unconfirmed  D* (message 2)
+        unconfirmed  E* (message 3)
+      Unreadable hop log: message 3
+      Paths that disagree: message 2
+      Text (messages 1, 2, 3):
+        | Hi
+
+    3 messages: 3 copies of 1 bulletin, 0 unreadable
+    """
+  expect_report(contents, report, exit_code: 1)
+}
+
 test "an empty mailbox has no bulletins" with scenarios {
   expect_report("", "0 messages: 0 copies of 0 bulletins, 0 unreadable")
 }

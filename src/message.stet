@@ -36,7 +36,8 @@ fn arrival(headers: Headers, on_separator: Moment?) -> Moment? {
 }
 
 fn text_of(root: Part) -> Text {
-  texts = root.body_parts("text/plain").map(part => {
+  parts = root.body_parts("text/plain").filter(part => not hops.is_hop_log(part))
+  texts = parts.map(part => {
     _ = part.decoded_body_strict() catch _ { fail Reason.undecodable }
     part.text_lossy()  // Radio noise that isn't valid in the charset just makes the text differ.
   })

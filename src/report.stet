@@ -53,6 +53,8 @@ fn path_section(copies: [BulletinCopy]) -> Text {
   section
     + line_about("No path", copies, found => found.evidence.paths.is_empty())
     + line_about("Unreadable trace", copies, found => found.evidence.damage.has(:trace))
+    + line_about("Unreadable hop log", copies, found => found.evidence.damage.has(:hop_log))
+    + line_about("Paths that disagree", copies, found => not found.evidence.agrees())
 }
 
 fn path_text(path: RelayPath) -> Text {
