@@ -1,5 +1,6 @@
 // Recovers a copy's relay paths from its message.
 import extra/mime { Headers, Part }
+import ./received
 import ./relay { Damage, Evidence, Hop, RelayPath }
 
 pub fn evidence_in(root: Part) -> Evidence {
@@ -20,9 +21,20 @@ fn note(edit evidence: Evidence, source: Damage, take hops: List<Hop>?) {
   }
 }
 
+// Received headers only stand in for X-Gateway-Trace, since a gateway that writes both would have
+// its hops counted twice.
+fn trace_hops(headers: Headers) -> List<Hop>? {
+  listed = try gateway_hops(headers)
+  if not listed.is_empty() { return listed }
+
+  var hops = List<Hop>()
+  for call in received.radio_receivers(headers) { hops.push(try hop(try call, true)) }
+  hops
+}
+
 // Reads headers such as "X-Gateway-Trace: K1ABC*, WIDE2-1". Each gateway adds its own at the top,
 // so the lowest has the first hops.
-fn trace_hops(headers: Headers) -> List<Hop>? {
+fn gateway_hops(headers: Headers) -> List<Hop>? {
   var hops = List<Hop>()
   for value in headers.get_all("X-Gateway-Trace").reversed() {
     if value.is_empty() { continue }

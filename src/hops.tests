@@ -25,6 +25,23 @@ test "no path is made from what's left of a damaged trace" {
     == Evidence { damage: [:trace] }
 }
 
+const stamps = """
+  Received: from gw by mail.example.org with ESMTP (not with AX25); 5 Jan 2027 14:09 +0000
+  Received: from K1ABC (heard by N2XYZ) BY w1gw
+   WITH ax.25; 5 Jan 2027 14:05 +0000
+  Received: from W1AW by K1ABC with AX25
+  """
+
+test "Received headers from radio hops stand in for a missing trace" {
+  expect evidence_of("{stamps}\n\n") == Evidence { paths: [path_of("K1ABC* W1GW*")] }
+  expect evidence_of("{stamps}\nX-Gateway-Trace: A,B*\n\n") == Evidence { paths: [path_of("A B*")] }
+}
+
+test "they don't cover for a damaged trace, and can be damaged themselves" {
+  header = each("X-Gateway-Trace: ?", "Received: from A with AX25", "Received: by with AX25")
+  expect evidence_of("{stamps}\n{header}\n\n") == Evidence { damage: [:trace] }
+}
+
 // Each part is its header, a blank line and its body.
 fn with_parts(parts: [Str]) -> Text {
   "X-Gateway-Trace: T*\nContent-Type: multipart/mixed; boundary=b\n\n--b\n\nHi\n"

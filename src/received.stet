@@ -11,6 +11,29 @@ pub fn delivery_time(headers: Headers) -> Moment? {
   zone.parse_email_date((try date).trim())?.moment()
 }
 
+// Returns the stations that took the message in by radio, in order of travel. Each left a header
+// such as "from W1AW by K1ABC with AX25; DATE". A station is none if its header doesn't name it.
+pub fn radio_receivers(headers: Headers) -> List<Text?> {
+  var receivers = List<Text?>()
+  for stamp in headers.get_all("Received").reversed() {
+    plain = without_comments(mime.decode_header_text(stamp))
+    (clauses, _) = plain.cut(';')
+    words = clauses.words().list()
+    if clause(words, "with") is some(protocol) and protocol.upper_ascii() is "AX25" | "AX.25" {
+      receivers.push(clause(words, "by"))
+    }
+  }
+
+  receivers
+}
+
+// Returns the word after `keyword`, unless that's the start of the next clause.
+fn clause(words: [Str], keyword: Str) -> Text? {
+  at = try words.find_where(word => word.equals_no_case_ascii(keyword))
+  value = try words.get(at + 1)
+  if value.lower_ascii() is "from" | "by" | "via" | "with" | "id" | "for" { none } else { value }
+}
+
 // Replaces each comment in a header, which is in parentheses and may nest, with a space.
 fn without_comments(value: Str) -> Text {
   var plain = "", depth = 0, is_escaped = false
