@@ -1,5 +1,6 @@
 // These tests run the real main on a simulated machine.
 import server/scenarios { CommandResult, run_command, start_command }
+import ./model
 
 const separator = "From gateway@example.org Tue Jan  5 15:00:00 2027\n"
 
@@ -94,6 +95,12 @@ test "a hop log is checked against the trace, and is no part of the text" with s
     3 messages: 3 copies of 1 bulletin, 0 unreadable
     """
   expect_report(contents, report, exit_code: 1)
+}
+
+test "the report matches a plain model" (mails: List<model.Sent?>, has_crlf: Bool) with scenarios {
+  contents = model.mailbox_of(mails).replace("\n", if has_crlf { "\r\n" } else { "\n" })
+  exit_code = if mails.any(sent => sent is none) { 1 } else { 0 }
+  expect_report(contents, model.report_of(mails).trim_suffix("\n"), exit_code)
 }
 
 test "an empty mailbox has no bulletins" with scenarios {
