@@ -1,0 +1,26 @@
+#!/bin/sh
+# Runs the built program on a mailbox that's large in each way: many bulletins, many copies of one
+# that all differ, and one message with a very long hop log and text.
+set -eu
+
+awk 'function head(number) {
+  printf "From gw Tue Jan  5 15:00:00 2027\nSubject: Bulletin %s de W1AW\n", number
+}
+BEGIN {
+  for (i = 1; i <= 100000; i++) {
+    head(i); printf "X-Gateway-Trace: A,B*\n\nSame\n\n"
+    head(0); printf "X-Gateway-Trace: K%d*\n\nText %d\n\n", i, i
+  }
+  head("1L"); printf "Content-Type: multipart/mixed; boundary=b\n\n--b\n\n"
+  for (i = 1; i <= 500000; i++) print "Line", i
+  printf "--b\nContent-Type: text/x-hop-log\n\n"
+  for (i = 1; i <= 500000; i++) print "K" i, (i == 499999 ? "unused" : "used")
+  print "--b--"
+}' > large.mbox
+
+"$PROGRAM" large.mbox > out
+test "$(tail -n 1 out)" = '200,001 messages: 200,001 copies of 100,002 bulletins, 0 unreadable'
+test "$(grep -c '^    void ' out)" = 100001
+test "$(grep -c '^    confirmed ' out)" = 100000
+test "$(grep -c '^  Differing text ' out)" = 100000
+test "$(grep -c '^    | Line ' out)" = 500000
