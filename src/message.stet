@@ -35,8 +35,15 @@ fn arrival(headers: Headers, on_separator: Moment?) -> Moment? {
     else if on_separator == Moment.epoch() { none } else { on_separator }
 }
 
+// A gateway may attach the bulletin as a text file, so those are compared along with the body.
 fn text_of(root: Part) -> Text {
-  parts = root.body_parts("text/plain").filter(part => not hops.is_hop_log(part))
+  body = root.body_parts("text/plain")
+  body_starts = Set.of(body.map(part => part.start))
+  attached = root.attachments().filter(part => {
+    part.headers.content_type() == "text/plain" and not body_starts.has(part.start)
+  })
+
+  parts = (body + attached).filter(part => not hops.is_hop_log(part))
   texts = parts.map(part => {
     _ = part.decoded_body_strict() catch _ { fail Reason.undecodable }
     part.text_lossy()  // Radio noise that isn't valid in the charset just makes the text differ.

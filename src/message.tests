@@ -45,6 +45,13 @@ test "the text doesn't depend on how it was sent" {
   expect copy_of(rest).text == " Café open\n\n73"
 }
 
+test "attached text counts once, and other files don't count" {
+  rest = "Content-Type: multipart/mixed; boundary=b\n\n--b\n\nSee below.\n"
+    + "--b\nContent-Disposition: {each("attachment", "inline")}; filename=42.txt\n\nFlood.\n"
+    + "--b\nContent-Type: image/png\n\nPNG\n--b--\n"
+  expect copy_of(rest).text == "See below.\nFlood."
+}
+
 test "a damaged message is unreadable" {
   expect copy_of(
     "Content-Type: multipart/mixed; boundary=b\n\n--b\n\nCut sh"
