@@ -20,3 +20,31 @@
 4. Every message lands in exactly one record or in the list of unreadable messages.
 5. A record lists each path of its copies once, and no other path.
 6. A copy whose text differs from the rest is always pointed out.
+
+## Other rules
+- Records, paths and differing texts are in the order that the mailbox first has them. A record
+  spells its number and station as its first copy does.
+- Case folding is Unicode's, and nothing else is evened out: `042` isn't `42`, and `W1AW-0` isn't
+  `W1AW`.
+- A subject may begin with list tags such as `[net]`, and its number has to have a digit. `Re:` and
+  `Fwd:` subjects name no bulletin, and attached messages aren't searched.
+- A message is unreadable if it lacks a number or a station, gives two different ones in its headers,
+  has a garbled one, or has text whose transfer encoding is damaged or unknown.
+- It's also unreadable if its MIME is malformed or cut short, or has over 1 MiB of header, 10,000
+  parts or 100 levels, since the missing piece might have voided its path.
+- A damaged trace or hop log gives no path, but its copy still counts for arrival and text. One that
+  lists no hops gives no path either, and isn't damage.
+- A hop's call is ASCII letters, digits and `-/.#_`, and is shown in upper case. Paths are distinct if
+  any call or mark differs, even on an unused hop. A path with only unused hops can be confirmed: the
+  gateway heard that copy directly.
+- A file is a hop log if a piece of its name between dots is `hops`, `hoplog`, `hop-log` or `hop_log`,
+  in any case. Each hop log is a path of its own.
+- Times are shown in UTC. A `Received` date with no known zone isn't used, and nor is the `Date`
+  header. A `From ` line's date is UTC unless it has a zone, and the start of 1970 there means unknown.
+- A copy with no arrival time is named, and has no part in the earliest arrival. If two copies tie for
+  that, the first in the mailbox is named.
+- A body that's only HTML is compared and shown as its source.
+- `Content-Length` is ignored, since a sender could use it to hide the next message. So in an export
+  that doesn't quote `From ` lines (mutt, Dovecot), a body line such as `From 14:00 on 7 Jan 2027`
+  ends its message early, and the rest is listed as unreadable.
+- Control characters in mail, other than tabs, are shown as `�`.

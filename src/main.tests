@@ -16,6 +16,13 @@ fn expect_report(contents: Str, report: Str, exit_code: Int = 0) {
   })
 }
 
+const example_mailbox: [u8] = embed "../examples/net.mbox"
+const example_report: [u8] = embed "../examples/net.report"
+
+test "the example in README.md" with scenarios {
+  expect_report(example_mailbox.utf8_lossy(), example_report.utf8_lossy().trim_end(), exit_code: 1)
+}
+
 test "copies merge, and other mail is listed" with scenarios {
   contents = mail("Bulletin 42 de W1AW", "\nShelter open.\n\n>From noon.")
     + mail("Lunch?", "\nNoon.")
