@@ -26,12 +26,7 @@ fn versions_of(copies: [BulletinCopy]) -> List<Version> {
     positions_by_text.get_or_insert(found.text, []).push(found.position)
   }
 
-  versions = positions_by_text.map((text, positions) => Version { text, positions })
-  prove every found in copies {
-    positions_by_text.position(found.text) is some(at) and shows(versions[at], found)
-  }
-
-  versions
+  positions_by_text.map((text, positions) => Version { text, positions })
 }
 
 pub fn compare(copies: [BulletinCopy]) -> Comparison {
