@@ -1,6 +1,7 @@
 // One copy of a bulletin, and the reasons why a message may not be one.
 import unicode
 import ./relay { Evidence }
+import ./wording { Wording }
 
 // A bulletin's number and its originating station's call, as a copy spells them.
 pub data BulletinId { number: Text, station: Text }
@@ -17,7 +18,7 @@ pub data BulletinCopy {
   id: BulletinId,
   arrival: Moment?,
   evidence: Evidence,
-  text: Text,
+  wording: Wording,
 }
 
 pub table Reason | message: Str {

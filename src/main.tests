@@ -104,6 +104,29 @@ test "a hop log is checked against the trace, and is no part of the text" with s
   expect_report(contents, report, exit_code: 1)
 }
 
+test "copies that differ only in an invalid byte are told apart" with scenarios {
+  header = "Content-Type: text/plain; charset=utf-8\nContent-Transfer-Encoding: quoted-printable"
+  contents = ["=E9", "=E8", "=E9"]
+    .map(noise => mail("Bulletin 1 de W1AW", "{header}\n\nCaf{noise} =1B\\\n73"))
+    .join("")
+  report = """
+    Bulletin 1 from W1AW: 3 copies
+      Earliest arrival: 2027-01-05T15:00:00Z (message 1)
+      No path: messages 1, 2, 3
+      Text (messages 1, 3):
+        | Caf\u{fffd} \u{fffd}\\
+        | 73
+        As sent: Caf\\xE9 \\x1B\\x5C
+      Differing text (message 2):
+        | Caf\u{fffd} \u{fffd}\\
+        | 73
+        As sent: Caf\\xE8 \\x1B\\x5C
+
+    3 messages: 3 copies of 1 bulletin, 0 unreadable
+    """
+  expect_report(contents, report)
+}
+
 test "the report matches a plain model" (mails: List<model.Sent?>, has_crlf: Bool) with scenarios {
   contents = model.mailbox_of(mails).replace("\n", if has_crlf { "\r\n" } else { "\n" })
   exit_code = if mails.any(sent => sent is none) { 1 } else { 0 }

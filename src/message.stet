@@ -5,6 +5,7 @@ import ./bulletin { BulletinCopy, Reading, Reason, Unreadable }
 import ./hops
 import ./identity
 import ./received
+import ./wording { Wording }
 
 pub fn read(mail: mbox.Message, position: Int) -> Reading {
   claim result.position() == position
@@ -18,7 +19,7 @@ pub fn read(mail: mbox.Message, position: Int) -> Reading {
       id: identity.read(root.headers),
       arrival: arrival(root.headers, mail.received_at),
       evidence: hops.evidence_in(root),
-      text: text_of(root),
+      wording: wording_of(root),
     }
   } catch reason {
     subject = root.headers.get_text("Subject") else ""
@@ -36,7 +37,7 @@ fn arrival(headers: Headers, on_separator: Moment?) -> Moment? {
 }
 
 // A gateway may attach the bulletin as a text file, so those are compared along with the body.
-fn text_of(root: Part) -> Text {
+fn wording_of(root: Part) -> Wording {
   body = root.body_parts("text/plain")
   body_starts = Set.of(body.map(part => part.start))
   attached = root.attachments().filter(part => {
@@ -44,18 +45,8 @@ fn text_of(root: Part) -> Text {
   })
 
   parts = (body + attached).filter(part => not hops.is_hop_log(part))
-  texts = parts.map(part => {
-    _ = part.decoded_body_strict() catch _ { fail Reason.undecodable }
-    part.text_lossy()  // Radio noise that isn't valid in the charset just makes the text differ.
-  })
+  bytes = parts.map(part => part.decoded_body_strict() catch _ { fail Reason.undecodable })
 
-  normalized(texts.join("\n"))
-}
-
-// Drops what gateways change without changing the words: the kind of line ending, spaces at the
-// end of a line, and blank lines before and after the text.
-fn normalized(text: Str) -> Text {
-  unix_text = text.replace("\r\n", "\n").replace("\r", "\n")
-  trimmed = unix_text.split('\n').map(line => line.trim_end()).join("\n")
-  trimmed.trim_chars("\n")
+  // Radio noise that isn't valid in the charset just makes the text differ.
+  Wording.of(parts.map(part => part.text_lossy()).join("\n"), bytes.join("\n"))
 }

@@ -42,14 +42,61 @@ test "the text doesn't depend on how it was sent" {
     "Content-Type: multipart/alternative; boundary=b\n\n--b\n\n Café open\n\n73\n"
       + "--b\nContent-Type: text/html\n\n<p>Hi\n--b--\n",
   )
-  expect copy_of(rest).text == " Café open\n\n73"
+  expect copy_of(rest).wording == Wording { text: " Café open\n\n73" }
+}
+
+// `body` is in quoted-printable.
+fn wording_in(charset: Str, body: Str) -> Wording {
+  parameter = if charset.is_empty() { "" } else { "; charset={charset}" }
+  copy_of(
+    "Content-Type: text/plain{parameter}\nContent-Transfer-Encoding: quoted-printable\n\n{body}"
+  ).wording
+}
+
+test "no two bytes above ASCII are taken for each other, in any charset" {
+  charset = each(
+    "",
+    "utf-8",
+    "us-ascii",
+    "iso-8859-1",
+    "iso-8859-7",
+    "shift_jis",
+    "gbk",
+    "utf-16le",
+    "utf-7",
+    "iso-2022-jp",
+    "iso-2022-kr",
+    "no-such-charset",
+  )
+  rest = each("", " 73")
+  var seen = Set<Wording>()
+  for byte in 128..256 {
+    seen.add(wording_in(charset, "ab={byte.hex(2).upper_ascii()}{rest}"))
+  }
+
+  expect seen.size == 128
+}
+
+test "the same noise is the same text, whatever its line endings" {
+  expect wording_in("utf-8", "Caf=E9\n73") == wording_in("utf-8", "\r\nCaf=E9=20\r\n73\r\n")
+}
+
+test "noise isn't taken for the character that stands in for it" {
+  expect wording_in("utf-8", "Caf=E9") != wording_in("utf-8", "Caf=EF=BF=BD")
+}
+
+test "noise in an attached text counts too" {
+  start = "Content-Type: multipart/mixed; boundary=b\n\n--b\n\nSee below.\n--b\n"
+    + "Content-Type: text/plain; charset=utf-8; name=42.txt\n"
+    + "Content-Transfer-Encoding: quoted-printable\n\n"
+  expect copy_of("{start}=E9\n--b--\n").wording != copy_of("{start}=E8\n--b--\n").wording
 }
 
 test "attached text counts once, and other files don't count" {
   rest = "Content-Type: multipart/mixed; boundary=b\n\n--b\n\nSee below.\n"
     + "--b\nContent-Disposition: {each("attachment", "inline")}; filename=42.txt\n\nFlood.\n"
     + "--b\nContent-Type: image/png\n\nPNG\n--b--\n"
-  expect copy_of(rest).text == "See below.\nFlood."
+  expect copy_of(rest).wording == Wording { text: "See below.\nFlood." }
 }
 
 test "a damaged message is unreadable" {

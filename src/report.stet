@@ -75,14 +75,29 @@ fn text_section(copies: [BulletinCopy]) -> Text {
 // The bar keeps a bulletin's own words from passing for lines of the report.
 fn version_text(label: Str, version: Version) -> Text {
   heading = "  {label} ({message_list(version.positions)}):"
-  if version.text.is_empty() { return "{heading} empty\n" }
+  if version.wording.text.is_empty() { return "{heading} empty\n" }
 
   var block = "{heading}\n"
-  for line in version.text.split('\n') {
+  for line in version.wording.text.split('\n') {
     block.add(if line.is_empty() { "    |\n" } else { "    | {printable(line)}\n" })
   }
 
-  block
+  block + noise_text(version.wording.as_sent)
+}
+
+// Spells out the bytes of the noisy lines, since two texts may differ in nothing else.
+fn noise_text(as_sent: [u8]) -> Text {
+  var lines = ""
+  for line in as_sent.split('\n') {
+    if line.utf8() is none { lines.add("    As sent: {line.map(escaped).join("")}\n") }
+  }
+
+  lines
+}
+
+fn escaped(byte: u8) -> Text {
+  is_plain = byte is ' '..='~' and byte != '\\'
+  if is_plain { "{Char(byte)}" } else { "\\x{byte.hex(2).upper_ascii()}" }
 }
 
 // Returns a line that names the copies that `applies` to, or nothing if there are none.

@@ -1,6 +1,7 @@
 // Short ways for tests to write their inputs.
 import ./bulletin { BulletinCopy, BulletinId }
 import ./relay { Evidence, Hop, RelayPath }
+import ./wording { Wording }
 
 // Builds a path from words such as "A* B", where a star marks a used hop.
 pub fn path_of(words: Str) -> RelayPath {
@@ -12,5 +13,5 @@ pub fn path_of(words: Str) -> RelayPath {
 // A copy with no arrival, no path and no text, for a test to fill in.
 pub fn bare_copy(position: Int, number: Str = "1", station: Str = "W1AW") -> BulletinCopy {
   id = BulletinId { number, station }
-  BulletinCopy { position, id, arrival: none, evidence: Evidence {}, text: "" }
+  BulletinCopy { position, id, arrival: none, evidence: Evidence {}, wording: Wording { text: "" } }
 }

@@ -1,15 +1,16 @@
 // Compares the texts of one bulletin's copies.
 import ./bulletin { BulletinCopy }
+import ./wording { Wording }
 
 // A text, and the positions of the copies that have it.
-pub data Version { text: Text, positions: List<Int> }
+pub data Version { wording: Wording, positions: List<Int> }
 
 // `common` is the version that has more copies than any other. In a tie there's none, and every
 // version is a differing one.
 pub data Comparison { common: Version?, differing: List<Version> }
 
 spec fn shows(version: Version, found: BulletinCopy) -> Bool {
-  version.text == found.text and version.positions.has(found.position)
+  version.wording == found.wording and version.positions.has(found.position)
 }
 
 fn versions_of(copies: [BulletinCopy]) -> List<Version> {
@@ -17,16 +18,16 @@ fn versions_of(copies: [BulletinCopy]) -> List<Version> {
     any version in result { shows(version, found) }
   }
 
-  var positions_by_text = Map<Text, List<Int>>()
+  var positions_by_text = Map<Wording, List<Int>>()
   for done, found in copies {
     invariant every earlier in copies[..done] {
-      positions_by_text.get(earlier.text) is some(positions) and positions.has(earlier.position)
+      positions_by_text.get(earlier.wording) is some(positions) and positions.has(earlier.position)
     }
 
-    positions_by_text.get_or_insert(found.text, []).push(found.position)
+    positions_by_text.get_or_insert(found.wording, []).push(found.position)
   }
 
-  positions_by_text.map((text, positions) => Version { text, positions })
+  positions_by_text.map((wording, positions) => Version { wording, positions })
 }
 
 pub fn compare(copies: [BulletinCopy]) -> Comparison {

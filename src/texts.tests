@@ -1,10 +1,15 @@
 import ./samples { bare_copy }
 
 fn compared(texts: [Str]) -> Comparison {
-  compare(List.filled_by(texts.size, at => BulletinCopy { ..bare_copy(at + 1), text: texts[at] }))
+  compare(List.filled_by(texts.size, at => BulletinCopy {
+    ..bare_copy(at + 1),
+    wording: Wording { text: texts[at] },
+  }))
 }
 
-fn version(text: Str, take positions: List<Int>) -> Version { Version { text, positions } }
+fn version(text: Str, take positions: List<Int>) -> Version {
+  Version { wording: Wording { text }, positions }
+}
 
 test "nothing differs if the copies agree" {
   expect compared(["a"]) == Comparison { common: version("a", [1]), differing: [] }
