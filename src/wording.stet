@@ -1,11 +1,19 @@
 // The form in which copies' texts are compared.
+part proofs/wording
 
 // Decoding turns every byte that isn't valid in a text's charset into U+FFFD, so `text` alone can't
 // tell one burst of radio noise from another. Such a text also keeps its bytes, in `as_sent`.
 pub data Wording { text: Text, as_sent: List<u8> = [] }
 
+// All of a text but its spaces, tabs, form feeds and line endings.
+spec fn ink(text: [u8]) -> [u8] { text.filter(byte => not byte.is_space()) }
+
 // `text` is what `bytes` say, when they're read in their charset.
 pub fn Wording.of(text: Str, bytes: [u8]) -> Wording {
+  // Only white space is evened out, so no other difference between two copies can be lost here.
+  claim ink(result.text) == ink(text)
+  claim ink(result.as_sent) == if text.contains("\u{fffd}") { ink(bytes) } else { [] }
+
   Wording {
     text: normalized(text).into_text() else panic("only ASCII is ever changed"),
     as_sent: if text.contains("\u{fffd}") { normalized(bytes) } else { [] },
@@ -15,7 +23,23 @@ pub fn Wording.of(text: Str, bytes: [u8]) -> Wording {
 // Drops what gateways change without changing the words: the kind of line ending, spaces at the
 // end of a line, and blank lines before and after the text.
 fn normalized(text: [u8]) -> List<u8> {
-  unix_text = text.replace("\r\n", "\n").replace("\r", "\n")
-  trimmed = unix_text.split('\n').map(line => line.trim_end()).join("\n")
+  claim ink(result) == ink(text)
+
+  lf_text = text.replace("\r\n", "\n")
+  unix_text = lf_text.replace("\r", "\n")
+  lines = unix_text.split('\n').map(line => line.trim_end())
+  trimmed = lines.join("\n")
+
+  proof replacing_keeps_ink(text, "\r\n", "\n")
+  proof replacing_keeps_ink(lf_text, "\r", "\n")
+  spec untrimmed = unix_text.parts('\n')
+  proof parts_rejoin(unix_text, untrimmed, "\n")
+  prove every at, line in untrimmed { ink(lines[at]) == ink(line) } by {
+    trimming_end_keeps_ink(line)
+  }
+
+  proof joining_keeps_ink(lines, untrimmed)
+  proof trimming_keeps_ink(trimmed)
+
   trimmed.trim_chars("\n")
 }

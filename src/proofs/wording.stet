@@ -1,0 +1,63 @@
+// Why each step of `normalized` changes only white space.
+part of wording
+
+proof fn ink_of_both(first: [u8], second: [u8]) {
+  claim ink(first + second) == ink(first) + ink(second)
+}
+
+proof fn replacing_keeps_ink(text: [u8], part: [u8], by: [u8]) {
+  require ink(part) == ink(by), part.size > 0
+  claim ink(text.replace(part, by)) == ink(text)
+  decreases text.size
+
+  if text.find_bytes(part) is some(at) {
+    rest = text[at + part.size..]
+    replacing_keeps_ink(rest, part, by)
+    prove text == text[..at] + part + rest
+    ink_of_both(text[..at], part)
+    ink_of_both(text[..at] + part, rest)
+    ink_of_both(text[..at], by)
+    ink_of_both(text[..at] + by, rest.replace(part, by))
+  }
+}
+
+proof fn cutting_space_keeps_ink(text: [u8], start: Int, end: Int) {
+  require 0 <= start <= end <= text.size
+  require every at in 0..text.size { start <= at < end or text[at].is_space() }
+  claim ink(text[start..end]) == ink(text)
+
+  prove text == text[..start] + text[start..end] + text[end..]
+
+  filter_none(text[..start], byte => not byte.is_space())
+  filter_none(text[end..], byte => not byte.is_space())
+  ink_of_both(text[..start], text[start..end])
+  ink_of_both(text[..start] + text[start..end], text[end..])
+}
+
+proof fn trimming_end_keeps_ink(line: [u8]) {
+  claim ink(line.trim_end()) == ink(line)
+
+  cutting_space_keeps_ink(line, 0, line.trim_end().size)
+}
+
+proof fn trimming_keeps_ink(text: [u8]) {
+  claim ink(text.trim_chars("\n")) == ink(text)
+
+  front = text.trim_end_chars("\n")
+  cutting_space_keeps_ink(text, 0, front.size)
+  cutting_space_keeps_ink(front, front.size - front.trim_start_chars("\n").size, front.size)
+}
+
+proof fn joining_keeps_ink(lines: [[u8]], others: [[u8]]) {
+  require lines.size == others.size, every at, line in lines { ink(line) == ink(others[at]) }
+  claim ink(lines.join("\n")) == ink(others.join("\n"))
+
+  if lines.size > 1 {
+    last = lines.size - 1
+    joining_keeps_ink(lines[..last], others[..last])
+    ink_of_both(lines[..last].join("\n"), "\n")
+    ink_of_both(lines[..last].join("\n") + "\n", lines[last])
+    ink_of_both(others[..last].join("\n"), "\n")
+    ink_of_both(others[..last].join("\n") + "\n", others[last])
+  }
+}
