@@ -1,5 +1,5 @@
 // Sorts a mailbox's messages into the copies of each bulletin, and those that can't be read.
-import ./bulletin { BulletinCopy, BulletinId, Reading, Unreadable }
+import ./bulletin { BulletinCopy, BulletinId, Reading, Unreadable, in_mailbox_order }
 
 pub type Audit {
   pub readonly message_count: Size = 0,
@@ -16,6 +16,9 @@ pub type Audit {
   // Copies are together exactly when their numbers and stations match after case folding.
   claim every key, copies in @bulletins {
     not copies.is_empty() and every found in copies { found.id.folded() == key }
+  }
+  claim every _, copies in @bulletins {
+    in_mailbox_order(copies) and every found in copies { found.position <= @message_count }
   }
 
 pub fn Audit.new() -> Audit { Audit {} }

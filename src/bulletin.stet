@@ -21,6 +21,12 @@ pub data BulletinCopy {
   wording: Wording,
 }
 
+pub spec fn in_mailbox_order(copies: [BulletinCopy]) -> Bool {
+  every later in 0..copies.size {
+    every earlier in 0..later { copies[earlier].position < copies[later].position }
+  }
+}
+
 pub table Reason | message: Str {
   malformed      | "its headers or MIME parts are malformed or cut short"
   unidentified   | "it doesn't give both a bulletin number and an originating station"

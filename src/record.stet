@@ -1,5 +1,5 @@
 // Merges the copies of one bulletin into its record.
-import ./bulletin { BulletinCopy }
+import ./bulletin { BulletinCopy, in_mailbox_order }
 import ./relay { RelayPath, lists_used_after_unused }
 
 pub data Arrival { time: Moment, position: Int }
@@ -45,8 +45,17 @@ fn standing_of(path: RelayPath, confirmed: Set<RelayPath>) -> Standing {
   if path.is_void() { :void } else if confirmed.has(path) { :confirmed } else { :unconfirmed }
 }
 
+spec fn positions_listing(copies: [BulletinCopy], path: RelayPath) -> [Int] {
+  copies.filter(found => found.evidence.paths.has(path)).map(found => found.position)
+}
+
 // The paths are in the order that the mailbox first lists them.
 pub fn distinct_paths(copies: [BulletinCopy]) -> Map<RelayPath, Listing> {
+  proved require in_mailbox_order(copies)
+
+  // Beside a path are all the copies that list it, once each and in order, and no other.
+  claim every path, listing in result { listing.positions == positions_listing(copies, path) }
+
   claim every path: RelayPath {
     result.has(path) == any found in copies { found.evidence.paths.has(path) }
   }
@@ -62,8 +71,22 @@ pub fn distinct_paths(copies: [BulletinCopy]) -> Map<RelayPath, Listing> {
 
   confirmed = confirmed_paths(copies)
   var paths = Map<RelayPath, Listing>()
-  for found in copies {
-    for path in found.evidence.paths {
+  for done, found in copies {
+    invariant every path: RelayPath {
+      (paths.get(path)?.positions else []) == positions_listing(copies[..done], path)
+    }
+
+    prove every path: RelayPath {
+      positions_listing(copies[..done], path).last() != found.position
+    }
+
+    for at, path in found.evidence.paths {
+      invariant every other: RelayPath {
+        (paths.get(other)?.positions else [])
+          == positions_listing(copies[..done], other)
+            + if found.evidence.paths[..at].has(other) { [found.position] } else { [] }
+      }
+
       standing = standing_of(path, confirmed)
       edit positions = paths.get_or_insert(path, Listing { standing, positions: [] }).positions
       if positions.last() != found.position { positions.push(found.position) }

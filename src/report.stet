@@ -1,7 +1,7 @@
 // Writes an audit for the coordinator to read.
 import printf
 import ./audit { Audit }
-import ./bulletin { BulletinCopy }
+import ./bulletin { BulletinCopy, in_mailbox_order }
 import ./record
 import ./relay { RelayPath }
 import ./texts { Version }
@@ -30,6 +30,8 @@ fn summary(audit: Audit) -> Text {
 }
 
 fn record_text(copies: [BulletinCopy]) -> Text {
+  proved require in_mailbox_order(copies)
+
   id = copies[0].id
   heading = "Bulletin {id.number} from {id.station}: {copy_count(copies.size)}\n"
   heading + arrival_section(copies) + path_section(copies) + text_section(copies)
@@ -43,6 +45,8 @@ fn arrival_section(copies: [BulletinCopy]) -> Text {
 }
 
 fn path_section(copies: [BulletinCopy]) -> Text {
+  proved require in_mailbox_order(copies)
+
   paths = record.distinct_paths(copies)
   var section = if paths.is_empty() { "" } else { "  Paths:\n" }
   for path, listing in paths {
