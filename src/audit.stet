@@ -37,6 +37,13 @@ pub fn Audit.add(edit self, take reading: Reading) {
       }
   }
 
+  // An unreadable one is listed with its reason, and changes no bulletin.
+  claim if old reading is :unreadable(message) {
+    @unreadable == old @unreadable + [message] and identical(@bulletins, old @bulletins)
+  } else {
+    @unreadable == old @unreadable
+  }
+
   match take reading {
     :readable(found) => {
       key = found.id.folded()

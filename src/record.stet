@@ -17,6 +17,12 @@ pub fn earliest_arrival(copies: [BulletinCopy]) -> Arrival? {
     if found.arrival is some(time) { result is some(earliest) and earliest.time <= time }
   }
 
+  claim if in_mailbox_order(copies) and result is some(earliest) {
+    every found in copies {
+      found.arrival != earliest.time or earliest.position <= found.position
+    }
+  }
+
   copies
     .filter_map(found => found.arrival.map(time => Arrival { time, position: found.position }))
     .min_by(arrival => arrival.time)

@@ -14,6 +14,12 @@ test "the earliest arrival needn't come first, and a tie goes to the first copy"
   expect earliest_arrival(arriving([none, none])) is none
 }
 
+test "an arrival may be before 1970, or far in the future" {
+  expect earliest_arrival(arriving([250_000_000_000, 0, -1]))?.position == 3
+  expect earliest_arrival(arriving([none, 250_000_000_000]))?.position == 2
+  expect earliest_arrival([]) is none
+}
+
 // Each copy is written as its paths, with a semicolon between them.
 fn listings(copies: [Str]) -> List<(RelayPath, Standing, List<Int>)> {
   built = List.filled_by(copies.size, at => BulletinCopy {

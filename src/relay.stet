@@ -47,5 +47,14 @@ pub fn Evidence.is_sound(self) -> Bool {
       and @agrees()
       and every path in @paths { not lists_used_after_unused(path.hops) })
 
+  // A copy never confirms a route through a station that another of its paths didn't use.
+  claim if result {
+    every a in @paths {
+      every b in @paths {
+        every hop in a.hops { not hop.is_used or b.hops.has(hop) }
+      }
+    }
+  }
+
   @damage.is_empty() and @agrees() and not @paths.any(path => path.is_void())
 }
