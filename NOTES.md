@@ -47,7 +47,11 @@
   with `�` in it is also compared by the bytes that were sent, and each of its lines that isn't UTF-8
   is shown again after `As sent:`, with bytes such as `\xE9` spelled out.
 - A body that's only HTML is compared and shown as its source.
+- An unquoted line that begins `From ` begins a message if the rest of it has a time and a year, is
+  just an address or `MAILER-DAEMON`, is empty or begins with a lone dash. Any other does if the lines
+  right below it are header fields, and one is `Return-Path`, `Received`, `Message-ID`, `Date`, `From`,
+  `To`, `Subject`, `Content-Type` or one of the three `X-` headers in README.md. Otherwise it's text.
 - `Content-Length` is ignored, since a sender could use it to hide the next message. So in an export
-  that doesn't quote `From ` lines (mutt, Dovecot), a body line such as `From 14:00 on 7 Jan 2027`
-  ends its message early, and the rest is listed as unreadable.
+  that doesn't quote `From ` lines (mutt, Dovecot), a body line such as `From 14:00 on 7 Jan 2027`, or
+  `From W1AW` above `To: All`, ends its message early, and the rest is read as another message.
 - Control characters in mail, other than tabs, are shown as `�`.

@@ -3,6 +3,7 @@ import system
 import extra/mbox
 import ./audit { Audit }
 import ./message
+import ./separators
 
 // `source` returns the next piece of the file, or none at its end.
 pub fn read<E>(source: fn() -> List<u8>? fails E) -> Audit {
@@ -14,10 +15,36 @@ pub fn read<E>(source: fn() -> List<u8>? fails E) -> Audit {
   // A sender can write a Content-Length that would hide the next message inside its own.
   reader.trusts_content_length = false
 
+  // Only its quoting tells a body's From line from a separator that the reader has missed.
+  reader.keeps_quoting = true
+
   var audit = Audit.new()
-  while reader.next(() => source()) is some(mail) {
+  while reader.next(() => source()) is some(stored) { add_messages(edit audit, stored) }
+  audit
+}
+
+fn add_messages(edit audit: Audit, stored: mbox.Message) {
+  for index, piece in separators.split(stored.bytes) {
+    mail = if index == 0 {
+      mbox.Message { bytes: unquoted(piece), received_at: stored.received_at }
+    } else {
+      (_, below_separator) = piece.cut('\n')
+      mbox.Message { bytes: unquoted(below_separator else []) }
+    }
+
     audit.add(message.read(mail, audit.next_position()))
   }
+}
 
-  audit
+// Takes one > off each line that begins with some of those and then "From ".
+fn unquoted(quoted: [u8]) -> List<u8> {
+  if not quoted.contains(">From ") { return quoted }
+
+  var bytes = List<u8>()
+  for line in quoted.split_inclusive('\n') {
+    is_quoted = line.starts_with(">") and line.trim_start_chars(">").starts_with("From ")
+    bytes.extend(if is_quoted { line[1..] } else { line })
+  }
+
+  bytes
 }

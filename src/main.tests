@@ -153,6 +153,28 @@ test "a Content-Length can't hide the next message" with scenarios {
   })
 }
 
+test "a message whose separator has no date isn't taken for part of the one before" with scenarios {
+  contents = mail("Bulletin 1 de W1AW", "\nHi")
+    + "From MAILER-DAEMON\nSubject: Bulletin 1 de W1AW\nX-Gateway-Trace: A*\n\nHi\n\n"
+    + "From root\nSubject: Lunch?\n\nNoon.\n"
+  report = """
+    Bulletin 1 from W1AW: 2 copies
+      Earliest arrival: 2027-01-05T15:00:00Z (message 1)
+      No arrival time: message 2
+      Paths:
+        confirmed    A* (message 2)
+      No path: message 1
+      Text (messages 1, 2):
+        | Hi
+
+    Unreadable messages:
+      message 3 "Lunch?": it doesn't give both a bulletin number and an originating station
+
+    3 messages: 2 copies of 1 bulletin, 1 unreadable
+    """
+  expect_report(contents, report, exit_code: 1)
+}
+
 test "a dash reads standard input" with scenarios {
   contents = mail("Bulletin 1 de W1AW", "\nHi")
   with_mailbox(contents, () => {

@@ -1,0 +1,82 @@
+// Reads a mailbox that arrives in pieces of the given size.
+fn audit_of(contents: [u8], piece_size: Size = 4096) -> Audit {
+  var rest = contents
+  read(() => {
+    piece = rest.first_items(piece_size)
+    rest = rest[piece.size..]
+    if piece.is_empty() { none } else { copy piece }
+  })
+}
+
+// Returns the text of each message, in a mailbox where each is a bulletin of its own.
+fn texts_in(contents: [u8], piece_size: Size = 4096) -> List<Text> {
+  audit = audit_of(contents, piece_size)
+  expect audit.message_count == audit.bulletins.size and audit.is_complete()
+  audit.bulletins.map((_, copies) => copies[0].wording.text)
+}
+
+const first = "From gw Tue Jan  5 15:00:00 2027\nSubject: Bulletin 1 de W1AW\n\n"
+
+test "any From line above a mail header begins a message" {
+  sender = each("MAILER-DAEMON", "root", "<>", "a@b today", "gw 2027-01-05", "gw Jan  5 15:00:00")
+  header = each(
+    "subject:Bulletin 2 de W1AW",
+    "X-Spam: a\n\tb\nX-Origin-Station: W1AW\nX-Bulletin-Number: 2",
+  )
+  contents = "{first}One\n{each("", "\n")}From {sender}\n{header}\n\nTwo\n"
+  expect texts_in(contents.replace("\n", each("\n", "\r\n")), each(1, 4096)) == ["One", "Two"]
+}
+
+test "a message with no bulletin in it is counted too" {
+  rest = each("From root\nTo: a@b\n", "From MAILER-DAEMON\r\n\r\nHello\r\n", "From MAILER-DAEMON")
+  audit = audit_of("{first}One\n\n{rest}")
+  expect audit.unreadable.map(message => message.position) == [2]
+  expect audit.bulletins.map((_, copies) => copies[0].wording.text) == ["One"]
+}
+
+test "a From line of the text stays there, even if the export doesn't quote it" {
+  text = each(
+    "From noon on.",
+    "From W1AW\n\nSubject: Flood",
+    "From the EOC\nStatus: open\nBeds: 150",
+    "From noon, note\nthe new time: 14:00\nDate: today",
+    "From MAILER-DAEMON we have no word",
+    "Word From root\nSubject: Bulletin 2 de W1AW",
+  )
+  expect texts_in("{first}{text}\n") == [text]
+}
+
+test "a From header with a space before its colon is no separator" {
+  expect texts_in("From a@b\nFrom : Ann\nSubject: Bulletin 1 de W1AW\n\nOne\n") == ["One"]
+}
+
+type Line = Int where 0 <= it < 8
+
+const lines: List<Text> = [
+  "From MAILER-DAEMON",
+  "From root",
+  "From a@b",
+  ">From root",
+  ">>From a@b",
+  "a >From b",
+  "> From",
+  "Subject: Bulletin 9 de W1AW",
+]
+
+test "no text that an export has quoted is changed, or forges a message" (
+  bodies: List<(List<Line>, Bool)>,
+) {
+  var contents = copy first.bytes, texts: List<Text> = [""]
+  for at, (body, is_dated) in bodies {
+    text = body.map(line => lines[line]).join("\n")
+    var written = List<u8>()
+    mail = "Subject: Bulletin {at + 2} de W1AW\n\n{text}\n"
+    mbox.write(mbox.Message { bytes: mail.bytes }, edit written)
+    contents.extend(
+      if is_dated { written } else { concat(["From root", written[written.find_or_end('\n')..]]) }
+    )
+    texts.push(text)
+  }
+
+  expect texts_in(contents) == texts
+}

@@ -1,0 +1,56 @@
+// Finds the separator lines that extra/mbox takes for body text, such as "From MAILER-DAEMON" or
+// "From root" with no date. Each would hide its message inside the one before.
+
+// `rest` runs from the start of a line. Some exports don't quote the From lines of a body, so it
+// takes more than that word to begin a message.
+pub fn begins_with_separator(rest: [u8]) -> Bool {
+  (line, below) = rest.cut('\n')
+  sender = line.strip_prefix("From ")?.trim() else return false
+  if sender.starts_with(":") { return false }  // This is an old spelling of the From header.
+  sender == "MAILER-DAEMON" or begins_with_mail_header(below else [])
+}
+
+// Whether there's a run of header fields, one of which is mail's own and not just a "Note: ...".
+fn begins_with_mail_header(text: [u8]) -> Bool {
+  for line in text.split('\n') {
+    if line.starts_with(" ") or line.starts_with("\t") { continue }
+    (before_colon, some(_)) = line.cut(':') else return false
+    name = before_colon.trim_end()
+    if name.has(' ') { return false }
+    if mail_fields.any(field => name.equals_no_case_ascii(field)) { return true }
+  }
+
+  false
+}
+
+const mail_fields: List<Text> = [
+  "Return-Path", "Received", "Message-ID", "Date", "From", "To", "Subject", "Content-Type",
+  "X-Bulletin-Number", "X-Origin-Station", "X-Gateway-Trace",
+]
+
+// Returns where the next separator line begins, or the size if there's none.
+fn next_separator(stored: [u8], start: Size) -> Size {
+  var rest_at = start
+  while rest_at < stored.size {
+    offset = stored[rest_at..].find_bytes("From ") else break
+    at = rest_at + offset
+    if (at == 0 or stored[at - 1] == '\n') and begins_with_separator(stored[at..]) { return at }
+    rest_at = at + 1
+  }
+
+  stored.size
+}
+
+// Cuts what extra/mbox took for one message before each separator line. Its From lines have to be
+// still quoted, since a quoted one is never a separator.
+pub fn split(stored: [u8]) -> List<[u8]> {
+  var pieces = List<[u8]>(), start = 0, end = next_separator(stored, 0)
+  while end < stored.size {
+    pieces.push(stored[start..end])
+    start = end
+    end = next_separator(stored, start + 1)
+  }
+
+  pieces.push(stored[start..])
+  pieces
+}
