@@ -18,10 +18,22 @@ pub fn read<E>(source: fn() -> List<u8>? fails E) -> Audit {
   // Only its quoting tells a body's From line from a separator that the reader has missed.
   reader.keeps_quoting = true
 
-  var audit = Audit.new()
-  while reader.next(() => source()) is some(stored) { add_messages(edit audit, stored) }
+  var opening = List<u8>(), has_more = true
+  while has_more and opening.size < opening_bytes {
+    if source() is some(piece) { opening.extend(piece) } else { has_more = false }
+  }
+
+  var unread: List<u8>? = separators.with_known_first_line(opening), audit = Audit.new()
+  while reader.next(() => unread.take() else if has_more { source() } else { none })
+      is some(stored) {
+    add_messages(edit audit, stored)
+  }
+
   audit
 }
+
+// How far to look for the header below the file's first line.
+const opening_bytes = 64 << 10
 
 fn add_messages(edit audit: Audit, stored: mbox.Message) {
   for index, piece in separators.split(stored.bytes) {

@@ -27,6 +27,23 @@ test "any From line above a mail header begins a message" {
   expect texts_in(contents.replace("\n", each("\n", "\r\n")), each(1, 4096)) == ["One", "Two"]
 }
 
+test "the file may begin with such a line" {
+  start = each("", "\u{feff}", "\r\n\n") + each("From MAILER-DAEMON\n", "From root\r\n")
+  contents = "{start}Subject: Bulletin 2 de W1AW\n\nTwo\n\n{first}One\n"
+  expect texts_in(contents, each(1, 4096)) == ["Two", "One"]
+}
+
+test "a file that only looks like a mailbox is still refused" {
+  contents = each("From the desk of Ann\n\nHello\n", "From root\rSubject: Hi\r\rHello\r")
+  expect audit_of(contents) fails mbox.FormatError
+}
+
+test "nothing is lost or read twice where the opening ends" {
+  text = "x".repeat(opening_bytes - first.size - each(0, 1, 2, 5, 20))
+  contents = "{first}{text}\nFrom root\nSubject: Bulletin 2 de W1AW\n\nTwo\n"
+  expect texts_in(contents) == [text, "Two"]
+}
+
 test "a message with no bulletin in it is counted too" {
   rest = each("From root\nTo: a@b\n", "From MAILER-DAEMON\r\n\r\nHello\r\n", "From MAILER-DAEMON")
   audit = audit_of("{first}One\n\n{rest}")

@@ -1,9 +1,10 @@
 // Finds the separator lines that extra/mbox takes for body text, such as "From MAILER-DAEMON" or
 // "From root" with no date. Each would hide its message inside the one before.
+import extra/mbox
 
 // `rest` runs from the start of a line. Some exports don't quote the From lines of a body, so it
 // takes more than that word to begin a message.
-pub fn begins_with_separator(rest: [u8]) -> Bool {
+fn begins_with_separator(rest: [u8]) -> Bool {
   (line, below) = rest.cut('\n')
   sender = line.strip_prefix("From ")?.trim() else return false
   if sender.starts_with(":") { return false }  // This is an old spelling of the From header.
@@ -27,6 +28,21 @@ const mail_fields: List<Text> = [
   "Return-Path", "Received", "Message-ID", "Date", "From", "To", "Subject", "Content-Type",
   "X-Bulletin-Number", "X-Origin-Station", "X-Gateway-Trace",
 ]
+
+// extra/mbox refuses a file that begins with such a line, so this makes its sender a dash, which it
+// knows. Like extra/mbox, it looks past a byte order mark and blank lines.
+pub fn with_known_first_line(opening: [u8]) -> List<u8> {
+  rest = (opening.strip_prefix("\u{feff}") else opening).trim_start_chars(line_endings)
+  if not begins_with_separator(rest) { return opening }
+
+  _ = mbox.parse(concat([rest.cut('\n').0, "\n"])) catch _ {
+    return concat(["From - ", rest["From ".size..]])
+  }
+
+  opening
+}
+
+const line_endings = ascii_set("\r\n")
 
 // Returns where the next separator line begins, or the size if there's none.
 fn next_separator(stored: [u8], start: Size) -> Size {
