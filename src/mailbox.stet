@@ -36,6 +36,10 @@ pub fn read<E>(source: fn() -> List<u8>? fails E) -> Audit {
 const opening_bytes = 64 << 10
 
 fn add_messages(edit audit: Audit, stored: mbox.Message) {
+  // Each separator that the reader missed adds a message.
+  claim audit.message_count
+    == old audit.message_count + 1 + separators.offsets(stored.bytes, stored.bytes.size).size
+
   for index, piece in separators.split(stored.bytes) {
     mail = if index == 0 {
       mbox.Message { bytes: unquoted(piece), received_at: stored.received_at }

@@ -44,10 +44,28 @@ pub fn with_known_first_line(opening: [u8]) -> List<u8> {
 
 const line_endings = ascii_set("\r\n")
 
+spec fn is_separator_at(stored: [u8], at: Int) -> Bool {
+  appears_at(stored, "From ", at)
+    and (at == 0 or stored[at - 1] == '\n')
+    and begins_with_separator(stored[at..])
+}
+
+// Where each separator line begins, of those that begin before `end`.
+pub spec fn offsets(stored: [u8], end: Int) -> [Int] {
+  range_list(0, end).filter(at => is_separator_at(stored, at))
+}
+
 // Returns where the next separator line begins, or the size if there's none.
 fn next_separator(stored: [u8], start: Size) -> Size {
+  require start <= stored.size
+  claim start <= result <= stored.size
+  claim result == stored.size or is_separator_at(stored, result)
+  claim every at in start..result { not is_separator_at(stored, at) }
+
   var rest_at = start
   while rest_at < stored.size {
+    invariant start <= rest_at and every at in start..rest_at { not is_separator_at(stored, at) }
+
     offset = stored[rest_at..].find_bytes("From ") else break
     at = rest_at + offset
     if (at == 0 or stored[at - 1] == '\n') and begins_with_separator(stored[at..]) { return at }
@@ -60,13 +78,42 @@ fn next_separator(stored: [u8], start: Size) -> Size {
 // Cuts what extra/mbox took for one message before each separator line. Its From lines have to be
 // still quoted, since a quoted one is never a separator.
 pub fn split(stored: [u8]) -> List<[u8]> {
+  // It's cut at every separator, and nowhere else.
+  spec cuts = [0] + offsets(stored, stored.size) + [stored.size]
+  claim result.size == cuts.size - 1
+  claim every index, piece in result { stored.slice(cuts[index], cuts[index + 1]) == piece }
+
+  // No byte is lost, or lands in two messages.
+  claim result.flat_map(piece => piece) == stored
+
   var pieces = List<[u8]>(), start = 0, end = next_separator(stored, 0)
   while end < stored.size {
+    invariant 0 <= start <= end <= stored.size
+      and (end == stored.size or is_separator_at(stored, end))
+    invariant pieces.flat_map(piece => piece) == stored[..start]
+    invariant pieces.size == offsets(stored, end).size
+      and ([0] + offsets(stored, end))[pieces.size] == start
+    invariant every index, piece in pieces {
+      stored.slice(([0] + offsets(stored, end))[index], offsets(stored, end)[index]) == piece
+    }
+
     pieces.push(stored[start..end])
     start = end
     end = next_separator(stored, start + 1)
+    proof one_more_offset(stored, start, end)
   }
 
   pieces.push(stored[start..])
   pieces
+}
+
+proof fn one_more_offset(stored: [u8], start: Int, end: Int) {
+  require 0 <= start < end <= stored.size, is_separator_at(stored, start)
+  require every at in start + 1..end { not is_separator_at(stored, at) }
+  claim offsets(stored, end) == offsets(stored, start) + [start]
+  decreases end
+
+  if end > start + 1 { one_more_offset(stored, start, end - 1) }
+  prove range_list(0, end) == range_list(0, end - 1) + [end - 1]
+  filter_join(range_list(0, end - 1), [end - 1], at => is_separator_at(stored, at))
 }
