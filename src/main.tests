@@ -129,8 +129,7 @@ test "copies that differ only in an invalid byte are told apart" with scenarios 
 
 test "the report matches a plain model" (mails: List<model.Sent?>, has_crlf: Bool) with scenarios {
   contents = model.mailbox_of(mails).replace("\n", if has_crlf { "\r\n" } else { "\n" })
-  exit_code = if mails.any(sent => sent is none) { 1 } else { 0 }
-  expect_report(contents, model.report_of(mails).trim_suffix("\n"), exit_code)
+  expect_report(contents, model.report_of(mails).trim_suffix("\n"), model.exit_code_of(mails))
 }
 
 test "an empty mailbox has no bulletins" with scenarios {

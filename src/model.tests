@@ -11,7 +11,38 @@ pub table Id | number: Str | station: Str | bulletin: Int {
 pub type Letter = a | b
 pub type Hops = List<(Letter, Bool)> where it.size <= 3
 pub type Minute = Int where 10 <= it <= 13
-pub data Sent { id: Id, trace: Hops, log: Hops, minute: Minute?, text: Letter }
+
+// `sent` is in quoted-printable. Bodies have the same text when they're shown the same way.
+pub table Body | sent: Str     | shown: Str {
+  plain        | "a"           | "\n    | a"
+  spaced       | "\na=20=0D\n" | "\n    | a"
+  upper        | "A"           | "\n    | A"
+  quoted       | ">From root"  | "\n    | From root"
+  empty        | ""            | " empty"
+  noisy        | "a=E9"        | "\n    | a\u{fffd}\n    As sent: a\\xE9"
+  noisier      | "a=E8"        | "\n    | a\u{fffd}\n    As sent: a\\xE8"
+}
+
+pub table Separator | line: Str                          | minute: Minute? {
+  dated             | "From gw Tue Jan  5 14:12:00 2027" | 12
+  address           | "From gw@net"                      | none
+  daemon            | "From MAILER-DAEMON"               | none
+  user              | "From root"                        | none
+}
+
+// A damaged hop log or trace has something unreadable after its hops.
+pub type Log = same_as_trace | listing(Hops) | damaged(Hops)
+pub type Logs = List<Log> where it.size <= 3
+
+pub data Sent {
+  separator: Separator,
+  id: Id,
+  trace: Hops,
+  is_trace_damaged: Bool,
+  logs: Logs,
+  minute: Minute?,
+  body: Body,
+}
 
 // The mailbox has a message that isn't a bulletin for each none.
 pub fn mailbox_of(mails: [Sent?]) -> Text {
@@ -22,14 +53,34 @@ pub fn mailbox_of(mails: [Sent?]) -> Text {
 
 fn message_of(sent: Sent) -> Text {
   stamp = if sent.minute is some(m) { "Received: by home; 5 Jan 2027 09:{m} -0500\n" } else { "" }
-  log = sent.log.map(((call, used)) => "{call.name} {if used { "used" } else { "unused" }}\n")
-  "From gw@net\n{stamp}X-Bulletin-Number: {sent.id.number}\nX-Origin-Station: {sent.id.station}\n"
-    + "X-Gateway-Trace: {spelled(sent.trace)}\nContent-Type: multipart/mixed; boundary=x\n\n"
-    + "--x\n\n{sent.text.name}\n--x\nContent-Type: text/x-hop-log\n\n{log.join("")}\n--x--\n\n"
+  damage = if sent.is_trace_damaged { ",?" } else { "" }
+  logs = sent.logs.map(log => "--x\nContent-Type: text/x-hop-log\n\n{log_text(log, sent.trace)}\n")
+  "{sent.separator.line}\n{stamp}"
+    + "X-Bulletin-Number: {sent.id.number}\nX-Origin-Station: {sent.id.station}\n"
+    + "X-Gateway-Trace: {spelled(sent.trace)}{damage}\nContent-Type: multipart/mixed; boundary=x\n\n"
+    + "--x\nContent-Type: text/plain; charset=utf-8\n"
+    + "Content-Transfer-Encoding: quoted-printable\n\n{sent.body.sent}\n{logs.join("")}--x--\n\n"
+}
+
+fn log_text(log: Log, trace: Hops) -> Text {
+  match log {
+    :same_as_trace => log_lines(trace)
+    :listing(hops) => log_lines(hops)
+    :damaged(hops) => log_lines(hops) + "c usd\n"
+  }
+}
+
+fn log_lines(hops: Hops) -> Text {
+  hops.map(((call, used)) => "{call.name} {if used { "used" } else { "unused" }}\n").join("")
 }
 
 fn spelled(hops: [(Letter, Bool)]) -> Text {
   hops.map(((call, used)) => call.name.upper_ascii() + if used { "*" } else { "" }).join(",")
+}
+
+pub fn exit_code_of(mails: [Sent?]) -> Int {
+  is_all_read = mails.all(mail => mail is some(sent) and not is_damaged(sent))
+  if is_all_read { 0 } else { 1 }
 }
 
 pub fn report_of(mails: [Sent?]) -> Text {
@@ -73,12 +124,14 @@ fn remark(label: Str, copies: [(Int, Sent)], wanted: fn(Sent) -> Bool) -> Text {
   "  {label}: {naming(copies, sent => wanted(sent))}\n"
 }
 
+fn arrival(sent: Sent) -> Minute? { sent.minute else sent.separator.minute }
+
 fn arrivals(copies: [(Int, Sent)]) -> Text {
   for minute in 10..=13 {
     for (position, first) in copies {
-      if first.minute != minute { continue }
+      if arrival(first) != minute { continue }
       return "  Earliest arrival: 2027-01-05T14:{minute}:00Z (message {position})\n"
-        + remark("No arrival time", copies, sent => sent.minute is none)
+        + remark("No arrival time", copies, sent => arrival(sent) is none)
     }
   }
 
@@ -93,52 +146,73 @@ fn is_void(hops: [(Letter, Bool)]) -> Bool {
   false
 }
 
+fn has_damaged_log(sent: Sent) -> Bool { sent.logs.any(log => log is :damaged(_)) }
+
+fn is_damaged(sent: Sent) -> Bool { sent.is_trace_damaged or has_damaged_log(sent) }
+
+fn paths_of(sent: Sent) -> List<Hops> {
+  var found = List<Hops>()
+  if not sent.is_trace_damaged { found.push(sent.trace) }
+  for log in sent.logs {
+    match log {
+      :same_as_trace => found.push(sent.trace)
+      :listing(hops) => found.push(hops)
+      :damaged(_) => {}
+    }
+  }
+
+  found.filter(hops => hops.size > 0)
+}
+
 fn disagrees(sent: Sent) -> Bool {
-  sent.trace.size > 0
-    and sent.log.size > 0
-    and sent.trace.filter(hop => hop.1) != sent.log.filter(hop => hop.1)
+  Set.of(paths_of(sent).map(hops => spelled(hops.filter(hop => hop.1)))).size > 1
 }
 
 fn paths(copies: [(Int, Sent)]) -> Text {
   var seen = List<Hops>()
   for (_, sent) in copies {
-    if sent.trace.size > 0 { seen.push_unique(sent.trace) }
-    if sent.log.size > 0 { seen.push_unique(sent.log) }
+    for path in paths_of(sent) { seen.push_unique(path) }
   }
 
   var section = if seen.size > 0 { "  Paths:\n" } else { "" }
   for path in seen {
     is_confirmed = copies.any(((_, sent)) => {
-      (sent.trace == path or sent.log == path)
-        and not (is_void(sent.trace) or is_void(sent.log) or disagrees(sent))
+      paths_of(sent).has(path)
+        and not (paths_of(sent).any(hops => is_void(hops)) or disagrees(sent) or is_damaged(sent))
     })
 
     word = if is_void(path) { "void" } else if is_confirmed { "confirmed" } else { "unconfirmed" }
-    listed_by = naming(copies, sent => sent.trace == path or sent.log == path)
+    listed_by = naming(copies, sent => paths_of(sent).has(path))
     section += "    {word.pad_end(13)}{spelled(path)} ({listed_by})\n"
   }
 
   section
-    + remark("No path", copies, sent => sent.trace.size + sent.log.size == 0)
+    + remark("No path", copies, sent => paths_of(sent).is_empty())
+    + remark("Unreadable trace", copies, sent => sent.is_trace_damaged)
+    + remark("Unreadable hop log", copies, sent => has_damaged_log(sent))
     + remark("Paths that disagree", copies, sent => disagrees(sent))
 }
 
 fn texts(copies: [(Int, Sent)]) -> Text {
-  first = copies[0].1.text
-  second: Letter = if first == :a { :b } else { :a }
-  firsts = copies.count(((_, sent)) => sent.text == first)
-  seconds = copies.size - firsts
-  if seconds == 0 { return version("Text", copies, first) }
-  if firsts == seconds {
-    return "  No text has more copies than every other.\n"
-      + version("Differing text", copies, first)
-      + version("Differing text", copies, second)
+  var seen = List<Text>()
+  for (_, sent) in copies { seen.push_unique(sent.body.shown) }
+
+  var common = "  No text has more copies than every other.\n", differing = ""
+  for text in seen {
+    if seen.all(other => other == text or votes(copies, other) < votes(copies, text)) {
+      common = version("Text", copies, text)
+    } else {
+      differing += version("Differing text", copies, text)
+    }
   }
 
-  (most, fewest) = if firsts > seconds { (first, second) } else { (second, first) }
-  version("Text", copies, most) + version("Differing text", copies, fewest)
+  common + differing
 }
 
-fn version(label: Str, copies: [(Int, Sent)], text: Letter) -> Text {
-  "  {label} ({naming(copies, sent => sent.text == text)}):\n    | {text.name}\n"
+fn votes(copies: [(Int, Sent)], shown: Str) -> Int {
+  copies.count(((_, sent)) => sent.body.shown == shown)
+}
+
+fn version(label: Str, copies: [(Int, Sent)], shown: Str) -> Text {
+  "  {label} ({naming(copies, sent => sent.body.shown == shown)}):{shown}\n"
 }
