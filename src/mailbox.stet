@@ -41,21 +41,22 @@ fn add_messages(edit audit: Audit, stored: mbox.Message) {
     == old audit.message_count + 1 + separators.offsets(stored.bytes, stored.bytes.size).size
 
   for index, piece in separators.split(stored.bytes) {
-    mail = if index == 0 {
-      mbox.Message { bytes: unquoted(piece), received_at: stored.received_at }
-    } else {
-      (_, below_separator) = piece.cut('\n')
-      mbox.Message { bytes: unquoted(below_separator else []) }
-    }
-
-    audit.add(message.read(mail, audit.next_position()))
+    // Every piece but the first still has its separator line, on which the reader found no time.
+    mail = if index == 0 { piece } else { piece.cut('\n').1 else [] }
+    time = if index == 0 { stored.received_at } else { none }
+    position = audit.next_position()
+    audit.add(
+      if mail.contains(">From ") {
+        message.read(unquoted(mail), time, position)
+      } else {
+        message.read(mail, time, position)  // Most messages need no copy.
+      }
+    )
   }
 }
 
 // Takes one > off each line that begins with some of those and then "From ".
 fn unquoted(quoted: [u8]) -> List<u8> {
-  if not quoted.contains(">From ") { return quoted }
-
   var bytes = List<u8>()
   for line in quoted.split_inclusive('\n') {
     is_quoted = line.starts_with(">") and line.trim_start_chars(">").starts_with("From ")

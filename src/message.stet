@@ -1,5 +1,4 @@
 // Reads one mail message as a copy of a bulletin.
-import extra/mbox
 import extra/mime { Headers, Part }
 import ./bulletin { BulletinCopy, Reading, Reason, Unreadable }
 import ./hops
@@ -7,17 +6,18 @@ import ./identity
 import ./received
 import ./wording { Wording }
 
-pub fn read(mail: mbox.Message, position: Int) -> Reading {
+// `on_separator` is the time on the line that begins the message in its mailbox.
+pub fn read(mail: [u8], on_separator: Moment?, position: Int) -> Reading {
   claim result.position() == position
 
-  (root, problems) = mime.parse(mail.bytes, mime.Limits {})
+  (root, problems) = mime.parse(mail, mime.Limits {})
   found = {
     // After any problem a header or a part may be missing, and that one might have voided the path.
     if not problems.is_empty() { fail Reason.malformed }
     BulletinCopy {
       position,
       id: identity.read(root.headers),
-      arrival: arrival(root.headers, mail.received_at),
+      arrival: arrival(root.headers, on_separator),
       evidence: hops.evidence_in(root),
       wording: wording_of(root),
     }
@@ -45,8 +45,9 @@ fn wording_of(root: Part) -> Wording {
   })
 
   parts = (body + attached).filter(part => not hops.is_hop_log(part))
-  bytes = parts.map(part => part.decoded_body_strict() catch _ { fail Reason.undecodable })
+  bytes =
+    parts.map(part => part.decoded_body_strict() catch _ { fail Reason.undecodable }).join("\n")
 
   // Radio noise that isn't valid in the charset just makes the text differ.
-  Wording.of(parts.map(part => part.text_lossy()).join("\n"), bytes.join("\n"))
+  Wording.of(parts.map(part => part.text_lossy()).join("\n"), bytes)
 }

@@ -4,7 +4,7 @@ const id_header = "X-Bulletin-Number: 42\nX-Origin-Station: W1AW\n"
 
 // Reads a message that has a bulletin's id and then `rest`.
 fn copy_of(rest: Str, received_at: Moment? = none) -> BulletinCopy {
-  match read(mbox.Message { bytes: concat([id_header, rest]), received_at }, 1) {
+  match read(concat([id_header, rest]), received_at, 1) {
     :readable(found) => found
     :unreadable(message) => fail message.reason
   }
@@ -108,6 +108,6 @@ test "a damaged message is unreadable" {
 }
 
 test "an unreadable message keeps its subject" {
-  expect read(mbox.Message { bytes: "Subject: Lunch?\n\nNoon.\n".bytes }, 3)
+  expect read("Subject: Lunch?\n\nNoon.\n", none, 3)
     == :unreadable(Unreadable { position: 3, subject: "Lunch?", reason: :unidentified })
 }

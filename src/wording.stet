@@ -9,15 +9,15 @@ pub data Wording { text: Text, as_sent: List<u8> = [] }
 spec fn ink(text: [u8]) -> [u8] { text.filter(byte => not byte.is_space()) }
 
 // `text` is what `bytes` say, when they're read in their charset.
-pub fn Wording.of(text: Str, bytes: [u8]) -> Wording {
+pub fn Wording.of(text: Str, take bytes: List<u8>) -> Wording {
   // Only white space is evened out, so no other difference between two copies can be lost here.
   claim ink(result.text) == ink(text)
-  claim ink(result.as_sent) == if text.contains("\u{fffd}") { ink(bytes) } else { [] }
+  claim ink(result.as_sent) == if text.contains("\u{fffd}") { ink(old bytes) } else { [] }
 
-  Wording {
-    text: normalized(text).into_text() else panic("only ASCII is ever changed"),
-    as_sent: if text.contains("\u{fffd}") { normalized(bytes) } else { [] },
-  }
+  // This frees the bytes before the text is copied, since a message may be huge.
+  var as_sent = bytes
+  as_sent = if text.contains("\u{fffd}") { normalized(as_sent) } else { [] }
+  Wording { text: normalized(text).into_text() else panic("only ASCII is ever changed"), as_sent }
 }
 
 // Drops what gateways change without changing the words: the kind of line ending, spaces at the

@@ -1,4 +1,4 @@
-fn wording(text: Str) -> Wording { Wording.of(text, text) }
+fn wording(text: Str) -> Wording { Wording.of(text, text.bytes) }
 
 test "line endings, trailing spaces and blank lines around a text don't count" {
   ending = each("\n", "\r\n", "\r", " \t\n")
