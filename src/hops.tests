@@ -10,6 +10,10 @@ test "a trace lists hops, and stars the used ones" {
     == Evidence { paths: [path_of("K1ABC-7* W1GW.#CT.USA* WIDE2-1")] }
 }
 
+test "a call may have a slash or an underscore" {
+  expect evidence_of("X-Gateway-Trace: W1AW/4*,NET_2\n\n").paths == [path_of("W1AW/4* NET_2")]
+}
+
 test "several trace headers are one path, from the bottom up" {
   expect evidence_of("X-Gateway-Trace: C*,D\nTo: a@b\nX-Gateway-Trace: A*,B\n\n")
     == Evidence { paths: [path_of("A* B C* D")] }
@@ -37,6 +41,11 @@ test "Received headers from radio hops stand in for a missing trace" {
   expect evidence_of("{stamps}\nX-Gateway-Trace: A,B*\n\n") == Evidence { paths: [path_of("A B*")] }
 }
 
+test "every radio hop is on the path, however many there are" {
+  headers = "Received: by D with AX25\n{stamps}\nReceived: by A with AX25\n\n"
+  expect evidence_of(headers) == Evidence { paths: [path_of("A* K1ABC* W1GW* D*")] }
+}
+
 test "they don't cover for a damaged trace, and can be damaged themselves" {
   header = each("X-Gateway-Trace: ?", "Received: from A with AX25", "Received: by with AX25")
   expect evidence_of("{stamps}\n{header}\n\n") == Evidence { damage: [:trace] }
@@ -56,6 +65,8 @@ test "a hop log is known by its type or its name" {
     "Content-Type: Text/X-Hop-Log",
     "Content-Disposition: attachment; filename=HOPS.LOG",
     "Content-Disposition: inline; filename=hop-log.txt",
+    "Content-Disposition: attachment; filename=hoplog.txt",
+    "Content-Disposition: attachment; filename=42.hop_log",
     "Content-Type: application/octet-stream; name=42.hops",
   )
   expect evidence_of(with_parts(["{header}\n\nA used"])).paths == [path_of("T*"), path_of("A*")]
@@ -83,6 +94,13 @@ test "a hop log has a hop on each line, however it's sent" {
 test "each hop log is a path of its own" {
   logs = ["{log_header}\nA unused", "{log_header}\n# Empty", "{log_header}\nB used"]
   expect evidence_of(with_parts(logs)).paths == [path_of("T*"), path_of("A"), path_of("B*")]
+}
+
+test "the last of many hop logs can still stop a copy from confirming its path" {
+  agreeing = "{log_header}\nT used"
+  last = log_header + each("\nA unused\nT used", "\nA used", "\nT usd")
+  expect evidence_of(with_parts(List.filled(20, agreeing[..]))).is_sound()
+  expect not evidence_of(with_parts(List.filled(20, agreeing[..]) + [last[..]])).is_sound()
 }
 
 test "no path is made from what's left of a damaged hop log" {

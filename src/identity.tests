@@ -33,6 +33,12 @@ test "a repeated header has to agree with itself" {
 }
 
 test "a garbled id is refused" {
-  number = each("=?utf-8?Q?4=FF?=", "=?utf-8?Q?4=0A2?=", "4\u{1b}2")
-  expect id_in("X-Bulletin-Number: {number}\nX-Origin-Station: W1AW") fails Reason.garbled
+  garbled = each("=?utf-8?Q?4=FF?=", "=?utf-8?Q?4=0A2?=", "4\u{1b}2")
+  expect id_in("X-Bulletin-Number: {garbled}\nX-Origin-Station: W1AW") fails Reason.garbled
+  expect id_in("X-Bulletin-Number: 42\nX-Origin-Station: {garbled}") fails Reason.garbled
+}
+
+test "a subject's garbled id is refused too" {
+  subject = each("Bulletin_4=FF_de_W1AW", "Bulletin_42_de_W1=FF")
+  expect id_in("Subject: =?utf-8?Q?{subject}?=") fails Reason.garbled
 }

@@ -51,6 +51,14 @@ test "a message with no bulletin in it is counted too" {
   expect audit.bulletins.map((_, copies) => copies[0].wording.text) == ["One"]
 }
 
+test "one of mail's own fields is enough to mark a header" {
+  names = "Return-Path Received Message-ID Date From To Subject Content-Type X-Bulletin-Number "
+    + "X-Origin-Station X-Gateway-Trace"
+  for name in names.words() {
+    expect audit_of("{first}One\n\nFrom root\n{name}: x\n\n").message_count == 2
+  }
+}
+
 test "a From line of the text stays there, even if the export doesn't quote it" {
   text = each(
     "From noon on.",

@@ -99,6 +99,28 @@ test "attached text counts once, and other files don't count" {
   expect copy_of(rest).wording == Wording { text: "See below.\nFlood." }
 }
 
+test "a body that's only HTML is compared as its source" {
+  expect copy_of("Content-Type: text/html\n\n<p>15 beds\n").wording.text == "<p>15 beds"
+}
+
+test "text on both sides of a picture counts" {
+  rest = "Content-Type: multipart/mixed; boundary=b\n\n--b\n\nOpen.\n"
+    + "--b\nContent-Type: image/png\n\nPNG\n--b\n\n15 beds.\n--b--\n"
+  expect copy_of(rest).wording.text == "Open.\n15 beds."
+}
+
+test "a message is unreadable if a hop that voids its path could be missing" {
+  multipart = "Content-Type: multipart/mixed; boundary=b\n\n"
+  rest = each(
+    "X-Gateway-Trace: A\n,B*\nTo: a@b\n\nHi\n",
+    "{multipart}--b\n\nHi\n--b--\n--b\nContent-Type: text/x-hop-log\n\nA unused\nB used\n--b--\n",
+    "{multipart}--c\n\nHi\n--c--\n",
+    "Content-Type: message/partial; id=1; number=1\n\nHi\n",
+    multipart + "--b\n\n".repeat(10_001) + "--b--\n",
+  )
+  expect copy_of(rest) fails Reason.malformed
+}
+
 test "a damaged message is unreadable" {
   expect copy_of(
     "Content-Type: multipart/mixed; boundary=b\n\n--b\n\nCut sh"

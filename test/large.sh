@@ -24,3 +24,14 @@ test "$(grep -c '^    void ' out)" = 100001
 test "$(grep -c '^    confirmed ' out)" = 100000
 test "$(grep -c '^  Differing text ' out)" = 100000
 test "$(grep -c '^    | Line ' out)" = 500000
+
+# With no dates on its separator lines, all of this reaches the program's own splitting at once. The
+# last message has many From lines that aren't separators.
+awk 'BEGIN {
+  for (i = 1; i <= 100000; i++) printf "From root\nSubject: Bulletin %d de W1AW\n\nSame\n\n", i
+  for (i = 1; i <= 200000; i++) printf "From here: on\nNote: %d\n", i
+}' > undated.mbox
+
+"$PROGRAM" undated.mbox > out
+test "$(tail -n 1 out)" = '100,000 messages: 100,000 copies of 100,000 bulletins, 0 unreadable'
+test "$(grep -c '^    | From here: on' out)" = 200000
