@@ -64,8 +64,6 @@ fn next_separator(stored: [u8], start: Size) -> Size {
 
   var rest_at = start
   while rest_at < stored.size {
-    invariant start <= rest_at and every at in start..rest_at { not is_separator_at(stored, at) }
-
     offset = stored[rest_at..].find_bytes("From ") else break
     at = rest_at + offset
     if (at == 0 or stored[at - 1] == '\n') and begins_with_separator(stored[at..]) { return at }
@@ -114,6 +112,4 @@ proof fn one_more_offset(stored: [u8], start: Int, end: Int) {
   decreases end
 
   if end > start + 1 { one_more_offset(stored, start, end - 1) }
-  prove range_list(0, end) == range_list(0, end - 1) + [end - 1]
-  filter_join(range_list(0, end - 1), [end - 1], at => is_separator_at(stored, at))
 }

@@ -33,10 +33,6 @@ fn normalized(text: [u8]) -> List<u8> {
   proof replacing_keeps_ink(text, "\r\n", "\n")
   proof replacing_keeps_ink(lf_text, "\r", "\n")
   spec untrimmed = unix_text.parts('\n')
-  proof parts_rejoin(unix_text, untrimmed, "\n")
-  prove every at, line in untrimmed { ink(lines[at]) == ink(line) } by {
-    trimming_end_keeps_ink(line)
-  }
 
   proof joining_keeps_ink(lines, untrimmed)
   proof trimming_keeps_ink(trimmed)

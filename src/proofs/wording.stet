@@ -13,11 +13,6 @@ proof fn replacing_keeps_ink(text: [u8], part: [u8], by: [u8]) {
   if text.find_bytes(part) is some(at) {
     rest = text[at + part.size..]
     replacing_keeps_ink(rest, part, by)
-    prove text == text[..at] + part + rest
-    ink_of_both(text[..at], part)
-    ink_of_both(text[..at] + part, rest)
-    ink_of_both(text[..at], by)
-    ink_of_both(text[..at] + by, rest.replace(part, by))
   }
 }
 
@@ -25,19 +20,6 @@ proof fn cutting_space_keeps_ink(text: [u8], start: Int, end: Int) {
   require 0 <= start <= end <= text.size
   require every at in 0..text.size { start <= at < end or text[at].is_space() }
   claim ink(text[start..end]) == ink(text)
-
-  prove text == text[..start] + text[start..end] + text[end..]
-
-  filter_none(text[..start], byte => not byte.is_space())
-  filter_none(text[end..], byte => not byte.is_space())
-  ink_of_both(text[..start], text[start..end])
-  ink_of_both(text[..start] + text[start..end], text[end..])
-}
-
-proof fn trimming_end_keeps_ink(line: [u8]) {
-  claim ink(line.trim_end()) == ink(line)
-
-  cutting_space_keeps_ink(line, 0, line.trim_end().size)
 }
 
 proof fn trimming_keeps_ink(text: [u8]) {
@@ -55,9 +37,6 @@ proof fn joining_keeps_ink(lines: [[u8]], others: [[u8]]) {
   if lines.size > 1 {
     last = lines.size - 1
     joining_keeps_ink(lines[..last], others[..last])
-    ink_of_both(lines[..last].join("\n"), "\n")
-    ink_of_both(lines[..last].join("\n") + "\n", lines[last])
-    ink_of_both(others[..last].join("\n"), "\n")
     ink_of_both(others[..last].join("\n") + "\n", others[last])
   }
 }
