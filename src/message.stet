@@ -38,7 +38,8 @@ fn arrival(headers: Headers, on_separator: Moment?) -> Moment? {
 
 // A gateway may attach the bulletin as a text file, so those are compared along with the body.
 fn wording_of(root: Part) -> Wording {
-  body = root.body_parts("text/plain")
+  pruned = without_hop_logs(root)
+  body = pruned.body_parts("text/plain")
   body_starts = Set.of(body.map(part => part.start))
   attached = root.attachments().filter(part => {
     part.headers.content_type() == "text/plain" and not body_starts.has(part.start)
@@ -50,4 +51,13 @@ fn wording_of(root: Part) -> Wording {
 
   // Radio noise that isn't valid in the charset just makes the text differ.
   Wording.of(parts.map(part => part.text_lossy()).join("\n"), bytes)
+}
+
+// In a multipart/alternative, a hop log would be chosen in place of the text before it.
+fn without_hop_logs(part: Part) -> Part {
+  kept = part.parts.filter_map(inner => {
+    if not inner.is_multipart and hops.is_hop_log(inner) { none } else { without_hop_logs(inner) }
+  })
+
+  Part { ..part, parts: kept }
 }

@@ -103,6 +103,14 @@ test "a body that's only HTML is compared as its source" {
   expect copy_of("Content-Type: text/html\n\n<p>15 beds\n").wording.text == "<p>15 beds"
 }
 
+test "a hop log isn't taken for the last version of the text" {
+  rest = "Content-Type: multipart/mixed; boundary=a\n\n--a\n"
+    + "Content-Type: multipart/alternative; boundary=b\n\n--b\n\n15 beds.\n"
+    + "--b\nContent-Type: text/plain; name=hops.log\n\nA used\n--b--\n--a--\n"
+  found = copy_of(rest)
+  expect found.wording.text == "15 beds." and found.evidence.paths.size == 1
+}
+
 test "text on both sides of a picture counts" {
   rest = "Content-Type: multipart/mixed; boundary=b\n\n--b\n\nOpen.\n"
     + "--b\nContent-Type: image/png\n\nPNG\n--b\n\n15 beds.\n--b--\n"
