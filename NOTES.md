@@ -11,6 +11,9 @@
   listed, and that copy confirms neither.
 - **Which copies "differ from the rest" in a tie?** If no text has more copies than every other, all
   the copies are listed as differing, so that a garbled text is never picked by chance.
+- **Is an unquoted `From W1AW` above `To: All` a new message, or a bulletin's text?** It could be
+  either, if the export doesn't quote `From ` lines. We take it for a message, since a text that's cut
+  short usually leaves an unreadable message in the report, and a swallowed copy leaves no sign.
 
 ## Rules that must always hold
 1. A path that lists a used hop after an unused one is void, and is never a confirmed route.
@@ -18,8 +21,10 @@
    case folding, and then they always do.
 3. A record's earliest arrival is the arrival of one of its copies, and no copy arrived before it.
 4. Every message lands in exactly one record or in the list of unreadable messages.
-5. A record lists each path of its copies once, and no other path.
-6. A copy whose text differs from the rest is always pointed out.
+5. A record lists each path of its copies once, and no other path. It names beside each path just the
+   copies that list it.
+6. A copy whose text differs from the rest is always pointed out, and no other copy is. Each copy is
+   named under its own text alone.
 
 ## Other rules
 - Records, paths and differing texts are in the order that the mailbox first has them. A record

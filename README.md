@@ -53,16 +53,41 @@ NOTES.md has the finer rules, and the open questions about these formats.
 These are proved, for any messages once they've been parsed:
 
 - A path is void exactly when it lists a used hop after an unused one, and a void path is never
-  confirmed.
+  confirmed. A path is confirmed exactly as described above.
 - Two copies are grouped together exactly when their numbers and stations match after case folding.
-- A bulletin's earliest arrival is one of its copies' arrivals, and none of them is earlier.
-- Each message is in exactly one bulletin's group or in the unreadable list.
-- A bulletin's paths are exactly those that its copies list, each once.
-- Every copy either has the common text or is listed as differing.
+- A bulletin's earliest arrival is one of its copies' arrivals, and none of them is earlier. In a
+  tie, the first in the mailbox is named.
+- Each message that was found is in exactly one bulletin's group or in the unreadable list.
+- A bulletin's paths are exactly those that its copies list, each once. Beside each are all the
+  messages that list it, once each and in order, and no other.
+- A text is the common one exactly when it has more copies than every other. Each other text is
+  listed once, as differing, and the common one never is. Under each text are all the messages that
+  have it, and no other.
 
-The rest is only tested: splitting the mailbox into messages; reading ids, hops, times and text;
-which messages are named beside a path; that a copy with the common text isn't called differing;
-and printing the report. The whole report is compared with a plain model on generated mailboxes.
+Two steps that come before those are proved too:
+
+- **Splitting.** extra/mbox splits the mailbox first, and misses separator lines such as
+  `From MAILER-DAEMON` with no date. Each of its messages is cut again at every line that passes our
+  test for one, and nowhere else. No byte is lost in the cutting, and each cut adds one message to the
+  count. That test itself, extra/mbox's splitting, the file's first line and undoing `>From ` are only
+  tested.
+- **Evening out a text** changes nothing but white space. A text in which decoding left a `�` keeps
+  the bytes that were sent as well, again apart from white space. Which white space counts, which
+  parts make up the text, and decoding them are only tested.
+
+The rest is only tested: reading ids, hops and times from a message, printing the report, and the
+exit code. The whole report and the exit code are compared with a plain model on generated
+mailboxes, which have six texts, up to three hop logs in a message, damaged traces and hop logs, and
+separator lines with no date. The proofs cover the calls that return, and don't rule out a crash.
+
+## Limits
+
+The report and the exit code give no sign of these:
+
+- A message becomes part of the text before it if its separator doesn't begin a line, as after an
+  interrupted write, or isn't one that NOTES.md lists, such as `From root` with no header below it.
+- Only plain text, or an HTML body, is compared. Copies that differ only in another kind of part,
+  such as a PDF or `text/enriched`, have the same text.
 
 Every copy's text is kept in memory. A 610 MB mailbox of 500,000 messages took about 3 seconds and
 900 MB.
