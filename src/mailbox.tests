@@ -33,6 +33,10 @@ test "the file may begin with such a line" {
   expect texts_in(contents, each(1, 4096)) == ["Two", "One"]
 }
 
+test "an export with a byte order mark is read" {
+  expect texts_in("\u{feff}{first}One\n") == ["One"]
+}
+
 test "a file that only looks like a mailbox is still refused" {
   contents = each("From the desk of Ann\n\nHello\n", "From root\rSubject: Hi\r\rHello\r")
   expect audit_of(contents) fails mbox.FormatError
