@@ -127,8 +127,13 @@ test "copies that differ only in an invalid byte are told apart" with scenarios 
   expect_report(contents, report)
 }
 
-test "the report matches a plain model" (mails: List<model.Sent?>, has_crlf: Bool) with scenarios {
-  contents = model.mailbox_of(mails).replace("\n", if has_crlf { "\r\n" } else { "\n" })
+test "the report matches a plain model" (
+  opening: model.Opening,
+  mails: List<model.Sent?>,
+  has_crlf: Bool,
+) with scenarios {
+  contents =
+    (opening.text + model.mailbox_of(mails)).replace("\n", if has_crlf { "\r\n" } else { "\n" })
   expect_report(contents, model.report_of(mails).trim_suffix("\n"), model.exit_code_of(mails))
 }
 

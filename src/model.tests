@@ -23,6 +23,14 @@ pub table Body | sent: Str     | shown: Str {
   noisier      | "a=E8"        | "\n    | a\u{fffd}\n    As sent: a\\xE8"
 }
 
+// What a file may have before its first message.
+pub table Opening | text: Str {
+  nothing         | ""
+  blank           | "\n\n"
+  marked          | "\u{feff}"
+  marked_blank    | "\u{feff}\n"
+}
+
 pub table Separator | line: Str                          | minute: Minute? {
   dated             | "From gw Tue Jan  5 14:12:00 2027" | 12
   address           | "From gw@net"                      | none
