@@ -30,16 +30,16 @@ const mail_fields: List<Text> = [
 ]
 
 // extra/mbox refuses a file that begins with such a line, so this makes its sender a dash, which it
-// knows. Like extra/mbox, it looks past a byte order mark and blank lines.
+// knows. It also drops a byte order mark and blank lines from before that line.
 pub fn with_known_first_line(opening: [u8]) -> List<u8> {
   rest = (opening.strip_prefix("\u{feff}") else opening).trim_start_chars(line_endings)
-  if not begins_with_separator(rest) { return opening }
+  if not begins_with_separator(rest) { return rest }
 
   _ = mbox.parse(concat([rest.cut('\n').0, "\n"])) catch _ {
     return concat(["From - ", rest["From ".size..]])
   }
 
-  opening
+  rest
 }
 
 const line_endings = ascii_set("\r\n")
