@@ -42,3 +42,13 @@ test "a subject's garbled id is refused too" {
   subject = each("Bulletin_4=FF_de_W1AW", "Bulletin_42_de_W1=FF")
   expect id_in("Subject: =?utf-8?Q?{subject}?=") fails Reason.garbled
 }
+
+test "the first word of a longer name isn't a station" {
+  name = each("the Red Cross", "Shelter 1: Beds", "St. Mary", "2nd Battalion", "14:00 today")
+  expect id_in("Subject: Bulletin 7 from {name}") fails Reason.unidentified
+}
+
+test "punctuation beside a number or a call isn't part of it" {
+  subject = each("42 de W1AW,flood", "42 de W1AW!", "42 de W1AW—Flood", "42, de W1AW")
+  expect id_in("Subject: Bulletin {subject}") == ("42", "W1AW")
+}
