@@ -52,3 +52,34 @@ test "punctuation beside a number or a call isn't part of it" {
   subject = each("42 de W1AW,flood", "42 de W1AW!", "42 de W1AW—Flood", "42, de W1AW")
   expect id_in("Subject: Bulletin {subject}") == ("42", "W1AW")
 }
+
+table Station | spelled: Str | is_call: Bool {
+  plain       | "W1AW"       | true
+  ssid        | "kb1def-7"   | true
+  portable    | "VE3/W1AW"   | true
+  foreign     | "2E0ABC"     | true
+  addressed   | "W1GW.#CT"   | true
+  tactical    | "EOC"        | false
+  numbered    | "Shelter 1"  | false
+  named       | "Red Cross"  | false
+  town        | "Troy, NY"   | false
+  street      | "5th Street" | false
+}
+
+test "a subject gives its whole number and station or none, and a call is always found" {
+  number = each("42", "ARLB007", "1,000", "4.2")
+  station = each(Station.all)
+  (before, after) = each(("", ""), ("(", ")"), ("<", ">"), ("\"", "\""))
+  ending = each("", ".", "!", ": Flood", " Flood", ",Flood", "; Flood", "(fixed)", "–Flood")
+  subject = "Bulletin {number}{each("", ",", ".")} de {before}{station.spelled}{after}{ending}"
+  found = id_in("Subject: {subject}") catch reason {
+    expect reason == :unidentified and not station.is_call
+    return
+  }
+
+  expect found.0 == number and found.1 == station.spelled
+}
+
+test "a name that's alone before the colon is a station, though it's no call" {
+  expect id_in("Subject: Bulletin 7 de EOC{each("", ".", ": Flood warning")}") == ("7", "EOC")
+}
