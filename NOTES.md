@@ -33,6 +33,9 @@
   `W1AW`.
 - A subject may begin with list tags such as `[net]`, and its number has to have a digit. `Re:` and
   `Fwd:` subjects name no bulletin, and attached messages aren't searched.
+- A subject's station is a call sign, which has a digit after a letter, or else one word that's last
+  or right before a colon, as in `Bulletin 7 de EOC: Flood`. So `Bulletin 7 from Shelter 1` names no
+  bulletin. Punctuation around the number or the station isn't part of it.
 - A message is unreadable if it lacks a number or a station, gives two different ones in its headers,
   has a garbled one, or has text whose transfer encoding is damaged or unknown.
 - It's also unreadable if its MIME is malformed or cut short, or has over 1 MiB of header, 10,000

@@ -33,16 +33,34 @@ fn is_garbled(value: Str) -> Bool {
 // Reads a subject such as "[net] Bulletin 42 de W1AW: Flood". A reply's subject doesn't match.
 fn parse_subject(subject: Str) -> BulletinId? {
   (heading, _) = without_list_tags(subject).cut(':')
-  [keyword, number, link, station, ..] = heading.words().list() else return none
-  call = station.trim_chars(punctuation)
+  words = heading.words().list()
+  [keyword, number, link, name, ..] = words else return none
   is_bulletin = keyword.equals_no_case_ascii("bulletin")
     and number.bytes.any(byte => byte.is_digit())
     and (link.equals_no_case_ascii("de") or link.equals_no_case_ascii("from"))
-    and not call.is_empty()
-  if is_bulletin { BulletinId { number, station: call } } else { none }
+  if not is_bulletin { return none }
+
+  station = try station_in(name.trim_chars(punctuation), is_last_word: words.size == 4)
+  BulletinId { number: number.trim_chars(punctuation), station }
 }
 
-const punctuation = ascii_set(",.;")
+// Anything may follow a call sign. Any other name counts only if nothing does, since
+// "Shelter" may be the start of "Shelter 1" or of "Shelter 2".
+fn station_in(word: Str, is_last_word: Bool) -> Text? {
+  start = word.cut_text("–").0.cut_text("—").0.split_in(breaks)[0].trim_chars(punctuation)
+  if is_call_sign(start) { return start }
+  is_whole_name = is_last_word and start == word and not word.bytes.all(byte => byte.is_digit())
+  if is_whole_name { word } else { none }
+}
+
+// A call sign has a digit after a letter, as W1AW and 2E0ABC do, and "2nd" doesn't.
+fn is_call_sign(word: Str) -> Bool {
+  letter_at = word.bytes.find_where(byte => byte.is_letter()) else return false
+  word.bytes[letter_at..].any(byte => byte.is_digit())
+}
+
+const punctuation = ascii_set(",.;!()<>\"")
+const breaks = ascii_set(",;(")
 
 fn without_list_tags(subject: Str) -> Str {
   var rest = subject.trim_start()
