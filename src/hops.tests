@@ -51,6 +51,14 @@ test "they don't cover for a damaged trace, and can be damaged themselves" {
   expect evidence_of("{stamps}\n{header}\n\n") == Evidence { damage: [:trace] }
 }
 
+test "a radio hop whose header is flawed isn't left out of the path" {
+  headers = "Received: by C with AX25\nReceived: @\nReceived: by A with AX25\n\n"
+  expect evidence_of(headers.replace("@", each("from A; by B with AX25", "by B with AX25, 5 Jan")))
+    == Evidence { paths: [path_of("A* B* C*")] }
+  expect evidence_of(headers.replace("@", "from A (relay by B with AX25"))
+    == Evidence { damage: [:trace] }
+}
+
 // Each part is its header, a blank line and its body.
 fn with_parts(parts: [Str]) -> Text {
   "X-Gateway-Trace: T*\nContent-Type: multipart/mixed; boundary=b\n\n--b\n\nHi\n"
