@@ -59,6 +59,17 @@ test "a radio hop whose header is flawed isn't left out of the path" {
     == Evidence { damage: [:trace] }
 }
 
+test "stray or lost punctuation in a radio header gives the right path or a damaged trace" {
+  pieces = "from |A| |(|relay |(|via 2m|)|)| |by| |B| |with| |AX25|;| 5 Jan".split('|').list()
+  at = each(0..pieces.size)
+  piece = "{each("(", ")", ";", ",", "\\", "\"")}{pieces[at]}"
+  flawed = if pieces[at] is "(" | ")" | ";" { each(piece, "") } else { piece }
+  stamp = pieces[..at].join("") + flawed + pieces[at + 1..].join("")
+  found = evidence_of("Received: by C with AX25\nReceived: {stamp}\nReceived: by A with AX25\n\n")
+  expect found == Evidence { paths: [path_of("A* B* C*")] }
+    or found == Evidence { damage: [:trace] }
+}
+
 // Each part is its header, a blank line and its body.
 fn with_parts(parts: [Str]) -> Text {
   "X-Gateway-Trace: T*\nContent-Type: multipart/mixed; boundary=b\n\n--b\n\nHi\n"
