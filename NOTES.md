@@ -41,7 +41,8 @@
 - It's also unreadable if its MIME is malformed or cut short, or has over 1 MiB of header, 10,000
   parts or 100 levels, since the missing piece might have voided its path.
 - A damaged trace or hop log gives no path, but its copy still counts for arrival and text. One that
-  lists no hops gives no path either, and isn't damage.
+  lists no hops gives no path either, and isn't damage. A `with AX25` in a `Received` comment is
+  ignored, but if that comment is never closed, the trace is damaged.
 - A hop's call is ASCII letters, digits and `-/.#_`, and is shown in upper case. Paths are distinct if
   any call or mark differs, even on an unused hop. A path with only unused hops can be confirmed: the
   gateway heard that copy directly.

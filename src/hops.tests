@@ -47,7 +47,12 @@ test "every radio hop is on the path, however many there are" {
 }
 
 test "they don't cover for a damaged trace, and can be damaged themselves" {
-  header = each("X-Gateway-Trace: ?", "Received: from A with AX25", "Received: by with AX25")
+  header = each(
+    "X-Gateway-Trace: ?",
+    "Received: from A with AX25",
+    "Received: by with AX25",
+    "Received: with AX25 by; 5 Jan",
+  )
   expect evidence_of("{stamps}\n{header}\n\n") == Evidence { damage: [:trace] }
 }
 

@@ -6,7 +6,7 @@ import extra/mime { Headers }
 pub fn delivery_time(headers: Headers) -> Moment? {
   stamp = try headers.get_text("Received")
 
-  plain = without_comments(stamp)
+  (plain, _) = without_comments(stamp)
   (_, date) = plain.cut_last(';')
   zone.parse_email_date((try date).trim())?.moment()
 }
@@ -16,16 +16,31 @@ pub fn delivery_time(headers: Headers) -> Moment? {
 pub fn radio_receivers(headers: Headers) -> List<Text?> {
   var receivers = List<Text?>()
   for stamp in headers.get_all("Received").reversed() {
-    plain = without_comments(mime.decode_header_text(stamp))
-    (clauses, _) = plain.cut(';')
-    words = clauses.words().list()
-    if clause(words, "with") is some(protocol) and protocol.upper_ascii() is "AX25" | "AX.25" {
-      receivers.push(clause(words, "by"))
+    text = mime.decode_header_text(stamp)
+    (plain, is_closed) = without_comments(text)
+    if names_radio(plain) {
+      receivers.push(plain.split(';').filter_map(part => clause(part.words().list(), "by")).first())
+    } else if not is_closed and names_radio(text) {
+      receivers.push(none)  // There's no telling where the comment should have ended.
     }
   }
 
   receivers
 }
+
+// Whether "with AX25" is anywhere in the text. A hop that's overlooked would leave no sign.
+fn names_radio(text: Str) -> Bool {
+  upper = text.upper_ascii()
+  var previous = ""
+  for word in upper.split_in(word_breaks) {
+    if previous == "WITH" and word is "AX25" | "AX.25" { return true }
+    if not word.is_empty() { previous = word }
+  }
+
+  false
+}
+
+const word_breaks = ascii_set_where(c => c.is_space() or ";,()\"\\".has(c))
 
 // Returns the word after `keyword`, unless that's the start of the next clause.
 fn clause(words: [Str], keyword: Str) -> Text? {
@@ -34,8 +49,9 @@ fn clause(words: [Str], keyword: Str) -> Text? {
   if value.lower_ascii() is "from" | "by" | "via" | "with" | "id" | "for" { none } else { value }
 }
 
-// Replaces each comment in a header, which is in parentheses and may nest, with a space.
-fn without_comments(value: Str) -> Text {
+// Replaces each comment in a header, which is in parentheses and may nest, with a space. It also
+// returns whether they were all closed.
+fn without_comments(value: Str) -> (Text, Bool) {
   var plain = "", depth = 0, is_escaped = false
   for c in value.chars {
     if is_escaped {
@@ -52,5 +68,5 @@ fn without_comments(value: Str) -> Text {
     }
   }
 
-  plain
+  (plain, depth == 0)
 }
