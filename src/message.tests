@@ -99,6 +99,16 @@ test "attached text counts once, and other files don't count" {
   expect copy_of(rest).wording == Wording { text: "See below.\nFlood." }
 }
 
+test "a bulletin's text is read even if it isn't labeled as plain text" {
+  rest = each(
+    "Content-Type: text/enriched\n\n15 beds\n",
+    "Content-Type: application/octet-stream; name=42.txt\n\n15 beds\n",
+    "Content-Type: multipart/alternative; boundary=b\n\n--b\nContent-Type: text/plain\n\n\n"
+      + "--b\nContent-Type: text/html\n\n15 beds\n--b--\n",
+  )
+  expect copy_of(rest).wording.text == "15 beds"
+}
+
 test "a body that's only HTML is compared as its source" {
   expect copy_of("Content-Type: text/html\n\n<p>15 beds\n").wording.text == "<p>15 beds"
 }
