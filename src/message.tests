@@ -109,6 +109,42 @@ test "a bulletin's text is read even if it isn't labeled as plain text" {
   expect copy_of(rest).wording.text == "15 beds"
 }
 
+// Ways to send some text as a part. Each is the part's header, a blank line and its body.
+fn parts_with(text: Str) -> List<Text> {
+  versions = "Content-Type: multipart/alternative; boundary=c\n\n--c\nContent-Type: text/plain\n\n"
+  [
+    "Content-Type: text/plain\n\n{text}",
+    "Content-Type: text/html\n\n{text}",
+    "Content-Type: text/enriched\n\n{text}",
+    "Content-Type: text/markdown\n\n{text}",
+    "Content-Type: text/csv; name=beds.csv\n\n{text}",
+    "Content-Type: text/html\nContent-Disposition: attachment; filename=42.html\n\n{text}",
+    "Content-Type: application/octet-stream; name=42.TXT\n\n{text}",
+    "{versions} \n--c\nContent-Type: text/html\n\n{text}\n--c--",
+    "{versions}{text}\n--c\nContent-Type: text/html\n\n<p>{text}\n--c--",
+    "{versions}{text}\n--c\nContent-Type: text/enriched\n\n<bold>{text}\n--c--",
+  ]
+}
+
+// Puts a part in a message: alone, after a body, or before a hop log.
+fn message_around(part: Str, layout: Int) -> Text {
+  start = "Content-Type: multipart/mixed; boundary=b\n\n--b\n"
+  match layout {
+    0 => "{part}\n"
+    1 => "{start}\nSee below.\n--b\n{part}\n--b--\n"
+    else => "{start}{part}\n--b\nContent-Type: text/x-hop-log\n\nA used\n--b--\n"
+  }
+}
+
+test "however a text is sent, it's in the copy's text just once" {
+  rest = message_around(each(parts_with("15 beds")), each(0..3))
+  expect copy_of(rest).wording.text.trim_prefix("See below.\n") == "15 beds"
+}
+
+test "a uuencoded text file counts too" {
+  expect copy_of("\nbegin 644 42.txt\n',34@8F5D<P``\n`\nend\n").wording.text == "15 beds"
+}
+
 test "a body that's only HTML is compared as its source" {
   expect copy_of("Content-Type: text/html\n\n<p>15 beds\n").wording.text == "<p>15 beds"
 }
