@@ -55,7 +55,8 @@
 - Bytes that aren't valid in a text's charset are shown as `�`, and don't make it unreadable. A text
   with `�` in it is also compared by the bytes that were sent, and each of its lines that isn't UTF-8
   is shown again after `As sent:`, with bytes such as `\xE9` spelled out.
-- A body that's only HTML is compared and shown as its source.
+- Of several versions of a body, only the plain one is compared, unless it's blank. HTML and other
+  marked-up text is compared and shown as its source.
 - An unquoted line that begins `From ` begins a message if the rest of it has a time and a year, is
   just an address or `MAILER-DAEMON`, is empty or begins with a lone dash. Any other does if the lines
   right below it are header fields, and one is `Return-Path`, `Received`, `Message-ID`, `Date`, `From`,

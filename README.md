@@ -44,7 +44,7 @@ couldn't be written.
 | Trace | `X-Gateway-Trace: K1ABC*,WIDE2-1`, with a star on **each** used hop. Several such headers make one path, from the bottom up. Without one, each `Received: … by K1ABC with AX25` is a used hop |
 | Hop log | An attachment of type `text/x-hop-log`, or with a name such as `hops.log`, `hoplog.txt` or `42.hops`. Each line is `CALL used` or `CALL unused`, and may go on with a remark. `#` begins a comment line |
 | Arrival | The date on the top `Received` header, or else on the mbox's `From ` line |
-| Text | The body and any other attached plain text, apart from line endings, spaces at the end of a line, and blank lines before and after it |
+| Text | The body and any other attached text, which is of a `text/` type or named `.txt`, apart from line endings, spaces at the end of a line, and blank lines before and after it |
 
 NOTES.md has the finer rules, and the open questions about these formats.
 
@@ -86,8 +86,8 @@ The report and the exit code give no sign of these:
 
 - A message becomes part of the text before it if its separator doesn't begin a line, as after an
   interrupted write, or isn't one that NOTES.md lists, such as `From root` with no header below it.
-- Only plain text, or an HTML body, is compared. Copies that differ only in another kind of part,
-  such as a PDF or `text/enriched`, have the same text.
+- Only text is compared. Copies that differ only in another kind of part, such as a PDF or an
+  attached message, have the same text.
 
 Every copy's text is kept in memory. A 610 MB mailbox of 500,000 messages took about 3 seconds and
 900 MB.

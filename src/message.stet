@@ -38,12 +38,10 @@ fn arrival(headers: Headers, on_separator: Moment?) -> Moment? {
 
 // A gateway may attach the bulletin as a text file, so those are compared along with the body.
 fn wording_of(root: Part) -> Wording {
-  pruned = without_hop_logs(root)
-  body = pruned.body_parts("text/plain")
+  tree = pruned(root)
+  body = tree.body_parts("text/plain")
   body_starts = Set.of(body.map(part => part.start))
-  attached = root.attachments().filter(part => {
-    part.headers.content_type() == "text/plain" and not body_starts.has(part.start)
-  })
+  attached = tree.attachments().filter(part => is_text(part) and not body_starts.has(part.start))
 
   parts = (body + attached).filter(part => not hops.is_hop_log(part))
   bytes =
@@ -53,11 +51,28 @@ fn wording_of(root: Part) -> Wording {
   Wording.of(parts.map(part => part.text_lossy()).join("\n"), bytes)
 }
 
-// In a multipart/alternative, a hop log would be chosen in place of the text before it.
-fn without_hop_logs(part: Part) -> Part {
+// Many gateways label every file application/octet-stream, and a uuencoded one has only its name.
+fn is_text(part: Part) -> Bool {
+  part.headers.content_type().starts_with("text/")
+    or (part.headers.file_name() else "").lower_ascii().ends_with(".txt")
+}
+
+// Leaves out what would spoil the choice of one version from a multipart/alternative. A hop log or
+// a blank part could be chosen in place of the text, and a version in a format such as
+// text/enriched would count again as an attachment.
+fn pruned(part: Part) -> Part {
   kept = part.parts.filter_map(inner => {
-    if not inner.is_multipart and hops.is_hop_log(inner) { none } else { without_hop_logs(inner) }
+    is_decoy = not inner.is_multipart and (hops.is_hop_log(inner) or inner.body.trim().is_empty())
+    if is_decoy { none } else { pruned(inner) }
   })
 
-  Part { ..part, parts: kept }
+  var rest = Part { ..part, parts: kept }
+  has_versions = part.headers.content_type() == "multipart/alternative"
+  if has_versions and not rest.body_parts("text/plain").is_empty() {
+    rest.parts.retain(inner => {
+      inner.is_multipart or inner.headers.content_type() is "text/plain" | "text/html"
+    })
+  }
+
+  rest
 }
