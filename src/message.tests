@@ -157,6 +157,16 @@ test "a hop log isn't taken for the last version of the text" {
   expect found.wording.text == "15 beds." and found.evidence.paths.size == 1
 }
 
+fn body_and_file(body: Str, file: Str) -> Text {
+  "Content-Type: multipart/mixed; boundary=b\n\n--b\nContent-Type: text/plain; charset=utf-8\n"
+    + "Content-Transfer-Encoding: quoted-printable\n\n{body}\n"
+    + "--b\nContent-Type: text/plain; name=42.txt\n\n{file}\n--b--\n"
+}
+
+test "a line ending after the body doesn't make a copy with an attached text differ" {
+  expect copy_of(body_and_file("See below.\n", "Flood.")).wording.text == "See below.\nFlood."
+}
+
 test "text on both sides of a picture counts" {
   rest = "Content-Type: multipart/mixed; boundary=b\n\n--b\n\nOpen.\n"
     + "--b\nContent-Type: image/png\n\nPNG\n--b\n\n15 beds.\n--b--\n"
