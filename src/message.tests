@@ -167,6 +167,14 @@ test "a line ending after the body doesn't make a copy with an attached text dif
   expect copy_of(body_and_file("See below.\n", "Flood.")).wording.text == "See below.\nFlood."
 }
 
+test "blank lines around any part don't count, whether or not it's noisy" {
+  body = each("See below.", " Caf=E9", "")
+  paddings = ["", "\n", "\r\n\r\n"]
+  (a, b, c, d) = (each(paddings), each(paddings), each(paddings), each(paddings))
+  expect copy_of(body_and_file("{a}{body}{b}", "{c} Flood.{d}")).wording
+    == copy_of(body_and_file(body, " Flood.")).wording
+}
+
 test "text on both sides of a picture counts" {
   rest = "Content-Type: multipart/mixed; boundary=b\n\n--b\n\nOpen.\n"
     + "--b\nContent-Type: image/png\n\nPNG\n--b\n\n15 beds.\n--b--\n"
