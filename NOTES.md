@@ -52,7 +52,7 @@
   header. A `From ` line's date is UTC unless it has a zone, and the start of 1970 there means unknown.
 - A copy with no arrival time is named, and has no part in the earliest arrival. If two copies tie for
   that, the first in the mailbox is named.
-- Bytes that aren't valid in a text's charset are shown as `�`, and don't make it unreadable. A text
+- Bytes that aren't valid in a text's charset are shown as `�`, and don't make it unreadable. A part
   with `�` in it is also compared by the bytes that were sent, and each of its lines that isn't UTF-8
   is shown again after `As sent:`, with bytes such as `\xE9` spelled out.
 - Of several versions of a body, only the plain one is compared, unless it's blank. HTML and other

@@ -44,7 +44,7 @@ couldn't be written.
 | Trace | `X-Gateway-Trace: K1ABC*,WIDE2-1`, with a star on **each** used hop. Several such headers make one path, from the bottom up. Without one, each `Received: … by K1ABC with AX25` is a used hop |
 | Hop log | An attachment of type `text/x-hop-log`, or with a name such as `hops.log`, `hoplog.txt` or `42.hops`. Each line is `CALL used` or `CALL unused`, and may go on with a remark. `#` begins a comment line |
 | Arrival | The date on the top `Received` header, or else on the mbox's `From ` line |
-| Text | The body and any other attached text, which is of a `text/` type or named `.txt`, apart from line endings, spaces at the end of a line, and blank lines before and after it |
+| Text | The body and any other attached text, which is of a `text/` type or named `.txt`, apart from line endings, spaces at the end of a line, and blank lines before and after each part |
 
 NOTES.md has the finer rules, and the open questions about these formats.
 

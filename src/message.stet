@@ -43,12 +43,16 @@ fn wording_of(root: Part) -> Wording {
   body_starts = Set.of(body.map(part => part.start))
   attached = tree.attachments().filter(part => is_text(part) and not body_starts.has(part.start))
 
-  parts = (body + attached).filter(part => not hops.is_hop_log(part))
-  bytes =
-    parts.map(part => part.decoded_body_strict() catch _ { fail Reason.undecodable }).join("\n")
+  var wording = Wording { text: "" }
+  for part in body + attached {
+    if hops.is_hop_log(part) { continue }
+    bytes = part.decoded_body_strict() catch _ { fail Reason.undecodable }
 
-  // Radio noise that isn't valid in the charset just makes the text differ.
-  Wording.of(parts.map(part => part.text_lossy()).join("\n"), bytes)
+    // Radio noise that isn't valid in the charset just makes the text differ.
+    wording.append(Wording.of(part.text_lossy(), bytes))
+  }
+
+  wording
 }
 
 // Many gateways label every file application/octet-stream, and a uuencoded one has only its name.

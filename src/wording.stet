@@ -20,6 +20,21 @@ pub fn Wording.of(text: Str, take bytes: List<u8>) -> Wording {
   Wording { text: normalized(text).into_text() else panic("only ASCII is ever changed"), as_sent }
 }
 
+// Adds another part of the message, on a line of its own.
+pub fn Wording.append(edit self, take next: Wording) {
+  claim ink(@text) == ink(old @text) + ink((old next).text)
+  claim ink(@as_sent) == ink(old @as_sent) + ink((old next).as_sent)
+
+  if @text.is_empty() {
+    @text = take next.text
+  } else if not next.text.is_empty() {
+    @text += "\n{next.text}"
+  }
+
+  if not @as_sent.is_empty() and not next.as_sent.is_empty() { @as_sent.push('\n') }
+  @as_sent.extend(next.as_sent)
+}
+
 // Drops what gateways change without changing the words: the kind of line ending, spaces at the
 // end of a line, and blank lines before and after the text.
 fn normalized(text: [u8]) -> List<u8> {
