@@ -79,6 +79,12 @@ test "a From header with a space before its colon is no separator" {
   expect texts_in("From a@b\nFrom : Ann\nSubject: Bulletin 1 de W1AW\n\nOne\n") == ["One"]
 }
 
+test "a void path that's cut short isn't confirmed" {
+  whole = "From gw Tue Jan  5 15:00:00 2027\nSubject: Bulletin 1 de W1AW\nX-Gateway-Trace: A*,B,C*"
+  audit = audit_of(whole.trim_suffix(",C*"))
+  expect audit.bulletins.is_empty() and audit.unreadable.size == 1
+}
+
 type Line = Int where 0 <= it < 8
 
 const lines: List<Text> = [
