@@ -85,6 +85,40 @@ test "a void path that's cut short isn't confirmed" {
   expect audit.bulletins.is_empty() and audit.unreadable.size == 1
 }
 
+const full_header = "From gw Tue Jan  5 15:00:00 2027\nSubject: Bulletin 1 de W1AW\n"
+  + "X-Gateway-Trace: C*,D*\nReceived: by home; 5 Jan 2027 09:00 -0330\nX-Gateway-Trace: A*,B\n"
+  + "Message-ID: <1@gw>\n"
+
+const whole_messages: List<Text> = [
+  "{full_header}\nShelter open.\n150 beds.\n\n",
+  "{full_header}Content-Type: multipart/mixed; boundary=b\n\n--b\n\n150 beds.\n"
+    + "--b\nContent-Type: text/x-hop-log\n\nA used\nB unused\nC used\n--b--\n\n",
+]
+
+// A message that was cut is either unreadable, or has lost nothing but whole lines of its text.
+fn expect_no_false_copy(audit: Audit, whole: Str) {
+  truth = audit_of(whole).bulletins.values()[0][0]
+  for _, copies in audit.bulletins {
+    for found in copies.filter(found => found.position == 1) {
+      expect found.id == truth.id and found.arrival == truth.arrival
+      expect found.evidence == truth.evidence
+      expect found.wording.text.is_empty()
+        or "{truth.wording.text}\n".starts_with("{found.wording.text}\n")
+    }
+  }
+}
+
+test "wherever an export stops, nothing false is read from its last message" {
+  whole = each(whole_messages).replace("\n", each("\n", "\r\n"))
+
+  // A file without one whole line is refused as no mailbox.
+  for size in whole.find_or_end('\n') + 1..=whole.size {
+    audit = audit_of(whole[..size])
+    expect audit.message_count == 1
+    expect_no_false_copy(audit, whole)
+  }
+}
+
 type Line = Int where 0 <= it < 8
 
 const lines: List<Text> = [
