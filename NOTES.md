@@ -40,6 +40,8 @@
   has a garbled one, or has text whose transfer encoding is damaged or unknown.
 - It's also unreadable if its MIME is malformed or cut short, or has over 1 MiB of header, 10,000
   parts or 100 levels, since the missing piece might have voided its path.
+- A message is cut short, and so unreadable, if no blank line follows its header or its last line has
+  no ending. That includes the last message of a file that doesn't end with a line ending.
 - A damaged trace or hop log gives no path, but its copy still counts for arrival and text. One that
   lists no hops gives no path either, and isn't damage. A `with AX25` in a `Received` comment is
   ignored, but if that comment is never closed, the trace is damaged.

@@ -29,6 +29,7 @@ pub spec fn in_mailbox_order(copies: [BulletinCopy]) -> Bool {
 
 pub table Reason | message: Str {
   malformed      | "its headers or MIME parts are malformed or cut short"
+  cut_short      | "it's cut short, in its header or in the middle of a line"
   unidentified   | "it doesn't give both a bulletin number and an originating station"
   ambiguous      | "it gives more than one bulletin number or originating station"
   garbled        | "its bulletin number or originating station is garbled"

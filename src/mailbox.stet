@@ -1,7 +1,9 @@
 // Reads an mbox export into an audit, one message at a time.
 import system
 import extra/mbox
+import extra/mime
 import ./audit { Audit }
+import ./bulletin { Reading }
 import ./message
 import ./separators
 
@@ -15,18 +17,30 @@ pub fn read<E>(source: fn() -> List<u8>? fails E) -> Audit {
   // A sender can write a Content-Length that would hide the next message inside its own.
   reader.trusts_content_length = false
 
-  // Only its quoting tells a body's From line from a separator that the reader has missed.
-  reader.keeps_quoting = true
-
   var opening = List<u8>(), has_more = true
   while has_more and opening.size < opening_bytes {
     if source() is some(piece) { opening.extend(piece) } else { has_more = false }
   }
 
+  // The reader's own messages lack the quoting that tells a body's From line from a separator, and
+  // the blank line that shows a header to be whole. So they're taken from `input`, which holds the
+  // file from `input_at` on.
   var unread: List<u8>? = separators.with_known_first_line(opening), audit = Audit.new()
-  while reader.next(() => unread.take() else if has_more { source() } else { none })
-      is some(stored) {
-    add_messages(edit audit, stored)
+  var input = List<u8>(), input_at = 0, start = 0
+  while reader.next(() => {
+    piece = try (unread.take() else if has_more { source() } else { none })
+    input.remove_range(0, start - input_at)
+    input_at = start
+    input.extend(piece)
+    piece
+  }) is some(found) {
+    end = reader.offset()
+    add_messages(
+      edit audit,
+      input[start - input_at..end - input_at].trim_start(),
+      found.received_at,
+    )
+    start = end
   }
 
   audit
@@ -35,24 +49,36 @@ pub fn read<E>(source: fn() -> List<u8>? fails E) -> Audit {
 // How far to look for the header below the file's first line.
 const opening_bytes = 64 << 10
 
-fn add_messages(edit audit: Audit, stored: mbox.Message) {
+// `stored` is what the reader took for one message, from its separator line to the next.
+fn add_messages(edit audit: Audit, stored: [u8], received_at: Moment?) {
   // Each separator that the reader missed adds a message.
   claim audit.message_count
-    == old audit.message_count + 1 + separators.offsets(stored.bytes, stored.bytes.size).size
+    == old audit.message_count + 1 + separators.offsets(stored, stored.size).size
 
-  for index, piece in separators.split(stored.bytes) {
-    // Every piece but the first still has its separator line, on which the reader found no time.
-    mail = if index == 0 { piece } else { piece.cut('\n').1 else [] }
-    time = if index == 0 { stored.received_at } else { none }
-    position = audit.next_position()
-    audit.add(
-      if mail.contains(">From ") {
-        message.read(unquoted(mail), time, position)
-      } else {
-        message.read(mail, time, position)  // Most messages need no copy.
-      }
-    )
+  for index, piece in separators.split(stored) {
+    // The reader found no time on the other pieces' separator lines.
+    time = if index == 0 { received_at } else { none }
+    audit.add(read_piece(piece, time, audit.next_position()))
   }
+}
+
+// Reads a separator line and the message below it.
+fn read_piece(piece: [u8], time: Moment?, position: Int) -> Reading {
+  claim result.position() == position
+
+  mail = piece.cut('\n').1 else []
+  if not is_whole(piece) {
+    message.unreadable(mime.Headers.parse(mail), :cut_short, position)
+  } else if mail.contains(">From ") {
+    message.read(unquoted(mail), time, position)
+  } else {
+    message.read(mail, time, position)  // Most messages need no copy.
+  }
+}
+
+// In a mailbox, every header has a blank line after it, and every line has its ending.
+fn is_whole(piece: [u8]) -> Bool {
+  piece.ends_with("\n") and (piece.contains("\n\n") or piece.contains("\n\r\n"))
 }
 
 // Takes one > off each line that begins with some of those and then "From ".

@@ -22,15 +22,20 @@ pub fn read(mail: [u8], on_separator: Moment?, position: Int) -> Reading {
       wording: wording_of(root),
     }
   } catch reason {
-    subject = root.headers.get_text("Subject") else ""
-    return :unreadable(Unreadable { position, subject, reason })
+    return unreadable(root.headers, reason, position)
   }
 
   :readable(found)
 }
 
-// The Date header is no arrival, since the sender
-// writes it. Some exporters put the start of 1970 on the separator line when they have no date.
+pub fn unreadable(headers: Headers, reason: Reason, position: Int) -> Reading {
+  claim result.position() == position
+
+  :unreadable(Unreadable { position, subject: headers.get_text("Subject") else "", reason })
+}
+
+// The Date header is no arrival, since the sender writes it. Some exporters put the start of 1970
+// on the separator line when they have no date.
 fn arrival(headers: Headers, on_separator: Moment?) -> Moment? {
   received.delivery_time(headers)
     else if on_separator == Moment.epoch() { none } else { on_separator }

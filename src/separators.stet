@@ -44,9 +44,11 @@ pub fn with_known_first_line(opening: [u8]) -> List<u8> {
 
 const line_endings = ascii_set("\r\n")
 
+// `stored` begins with a separator line of its own, which doesn't count.
 spec fn is_separator_at(stored: [u8], at: Int) -> Bool {
   appears_at(stored, "From ", at)
-    and (at == 0 or stored[at - 1] == '\n')
+    and at > 0
+    and stored[at - 1] == '\n'
     and begins_with_separator(stored[at..])
 }
 
@@ -66,15 +68,15 @@ fn next_separator(stored: [u8], start: Size) -> Size {
   while rest_at < stored.size {
     offset = stored[rest_at..].find_bytes("From ") else break
     at = rest_at + offset
-    if (at == 0 or stored[at - 1] == '\n') and begins_with_separator(stored[at..]) { return at }
+    if at > 0 and stored[at - 1] == '\n' and begins_with_separator(stored[at..]) { return at }
     rest_at = at + 1
   }
 
   stored.size
 }
 
-// Cuts what extra/mbox took for one message before each separator line. Its From lines have to be
-// still quoted, since a quoted one is never a separator.
+// Cuts what extra/mbox took for one message before each further separator line. Its From lines
+// have to be still quoted, since a quoted one is never a separator.
 pub fn split(stored: [u8]) -> List<[u8]> {
   // It's cut at every separator, and nowhere else.
   spec cuts = [0] + offsets(stored, stored.size) + [stored.size]
