@@ -119,6 +119,15 @@ test "wherever an export stops, nothing false is read from its last message" {
   }
 }
 
+const next_message = "From gw Tue Jan  5 16:00:00 2027\nX-Gateway-Trace: K*\n"
+  + "Subject: Bulletin 2 de K1AB\n\nEvacuate.\n"
+
+test "a message that's appended after an interrupted write isn't swallowed" {
+  audit = audit_of("{first}Shelter op{next_message}")
+  expect audit.unreadable.map(message => (message.position, message.reason)) == [(1, :cut_short)]
+  expect audit.bulletins.map((_, copies) => copies[0].wording.text) == ["Evacuate."]
+}
+
 type Line = Int where 0 <= it < 8
 
 const lines: List<Text> = [
