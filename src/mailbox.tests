@@ -1,3 +1,5 @@
+import ./bulletin { BulletinCopy }
+
 // Reads a mailbox that arrives in pieces of the given size.
 fn audit_of(contents: [u8], piece_size: Size = 4096) -> Audit {
   var rest = contents
@@ -126,6 +128,36 @@ test "a message that's appended after an interrupted write isn't swallowed" {
   audit = audit_of("{first}Shelter op{next_message}")
   expect audit.unreadable.map(message => (message.position, message.reason)) == [(1, :cut_short)]
   expect audit.bulletins.map((_, copies) => copies[0].wording.text) == ["Evacuate."]
+}
+
+test "wherever a write is interrupted, the next message is read as it would be alone" {
+  ending = each("\n", "\r\n")
+  whole = each(whole_messages).replace("\n", ending)
+  next = each("", "\u{feff}") + next_message.replace("\n", ending)
+  alone = audit_of(next).bulletins.values()[0][0]
+  for size in "From ".size..=whole.size {
+    audit = audit_of(whole[..size] + next, 50)
+    expect audit.message_count == 2
+    expect audit.bulletins.get(alone.id.folded()) == [BulletinCopy { ..alone, position: 2 }]
+    expect_no_false_copy(audit, whole)
+
+    // A sender could write such a separator too, so it always leaves a sign.
+    if not whole[..size].ends_with("\n") { expect not audit.is_complete() }
+  }
+}
+
+test "a separator that's only quoted in a header or a text begins no message" {
+  separator = "From gw Tue Jan  5 14:00:00 2027"
+  field = each("X-Mailbox-Line: ", "Mail-From: ", "X-Envelope:\n ")
+  text = each(
+    "> {separator}\n> Subject: Hi",
+    ">>{separator}\nSubject: Hi",
+    "Open. {separator.replace("gw", "the EOC")}\nBeds: 150",
+    "It began with {separator}\nand no more.",
+    "Open. From Tuesday 5 Jan 2027 14:00 EST\nBeds: 150",
+  )
+  contents = "From a@b\n{field}{separator}\nSubject: Bulletin 1 de W1AW\n\n{text}\n"
+  expect texts_in(contents) == [text.replace(">>", ">")]
 }
 
 type Line = Int where 0 <= it < 8
