@@ -63,6 +63,10 @@
   just an address or `MAILER-DAEMON`, is empty or begins with a lone dash. Any other does if the lines
   right below it are header fields, and one is `Return-Path`, `Received`, `Message-ID`, `Date`, `From`,
   `To`, `Subject`, `Content-Type` or one of the three `X-` headers in README.md. Otherwise it's text.
+- In the middle of a line, as after an interrupted write, `From SENDER Tue Jan  5 15:00:00 2027` begins
+  a message if a header field is below it. The message before it is then cut short, so one that a
+  sender forges this way always leaves a sign. It's only a quotation after nothing but `>` and spaces,
+  or after a field name that ends in `-Line` or `-From`.
 - `Content-Length` is ignored, since a sender could use it to hide the next message. So in an export
   that doesn't quote `From ` lines (mutt, Dovecot), a body line such as `From 14:00 on 7 Jan 2027`, or
   `From W1AW` above `To: All`, ends its message early, and the rest is read as another message.

@@ -84,8 +84,10 @@ separator lines with no date. The proofs cover the calls that return, and don't 
 
 The report and the exit code give no sign of these:
 
-- A message becomes part of the text before it if its separator doesn't begin a line, as after an
-  interrupted write, or isn't one that NOTES.md lists, such as `From root` with no header below it.
+- A message becomes part of the one before it if its separator isn't one that NOTES.md lists, such as
+  `From root` when it has no header below it or doesn't begin a line.
+- A message that isn't multipart looks whole if it's cut at the end of a line of its body. It then
+  has a shorter text, and lacks the rest of any hop log that was in that body.
 - Only text is compared. Copies that differ only in another kind of part, such as a PDF or an
   attached message, have the same text.
 

@@ -33,13 +33,9 @@ pub fn read<E>(source: fn() -> List<u8>? fails E) -> Audit {
     input_at = start
     input.extend(piece)
     piece
-  }) is some(found) {
+  }) is not none {
     end = reader.offset()
-    add_messages(
-      edit audit,
-      input[start - input_at..end - input_at].trim_start(),
-      found.received_at,
-    )
+    add_messages(edit audit, input[start - input_at..end - input_at].trim_start())
     start = end
   }
 
@@ -50,23 +46,21 @@ pub fn read<E>(source: fn() -> List<u8>? fails E) -> Audit {
 const opening_bytes = 64 << 10
 
 // `stored` is what the reader took for one message, from its separator line to the next.
-fn add_messages(edit audit: Audit, stored: [u8], received_at: Moment?) {
+fn add_messages(edit audit: Audit, stored: [u8]) {
   // Each separator that the reader missed adds a message.
   claim audit.message_count
     == old audit.message_count + 1 + separators.offsets(stored, stored.size).size
 
-  for index, piece in separators.split(stored) {
-    // The reader found no time on the other pieces' separator lines.
-    time = if index == 0 { received_at } else { none }
-    audit.add(read_piece(piece, time, audit.next_position()))
-  }
+  for piece in separators.split(stored) { audit.add(read_piece(piece, audit.next_position())) }
 }
 
 // Reads a separator line and the message below it.
-fn read_piece(piece: [u8], time: Moment?, position: Int) -> Reading {
+fn read_piece(piece: [u8], position: Int) -> Reading {
   claim result.position() == position
 
-  mail = piece.cut('\n').1 else []
+  (separator, below) = piece.cut('\n')
+  mail = below else []
+  time = separators.time_on(separator)
   if not is_whole(piece) {
     message.unreadable(mime.Headers.parse(mail), :cut_short, position)
   } else if mail.contains(">From ") {

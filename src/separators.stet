@@ -1,5 +1,6 @@
 // Finds the separator lines that extra/mbox takes for body text, such as "From MAILER-DAEMON" or
-// "From root" with no date. Each would hide its message inside the one before.
+// "From root" with no date, or one that an interrupted write left in the middle of a line. Each
+// would hide its message inside the one before.
 import extra/mbox
 
 // `rest` runs from the start of a line. Some exports don't quote the From lines of a body, so it
@@ -29,27 +30,62 @@ const mail_fields: List<Text> = [
   "X-Bulletin-Number", "X-Origin-Station", "X-Gateway-Trace",
 ]
 
+// Whether the "From " at `at`, which isn't the start of `stored`, begins a message.
+fn begins_message(stored: [u8], at: Size) -> Bool {
+  require 0 < at <= stored.size
+
+  if stored[at - 1] == '\n' { return begins_with_separator(stored[at..]) }
+  begins_with_full_separator(stored[at..]) and not is_quoting(stored[..at])
+}
+
+// No export quotes a "From " in the middle of a line, so there it takes a sender, a date in the
+// mailbox's own format and a header field below.
+fn begins_with_full_separator(rest: [u8]) -> Bool {
+  (line, some(below)) = rest.first_items(max_line_bytes).cut('\n') else return false
+  (name, some(_)) = below.cut(':') else return false
+  if name.is_empty() or name.any(byte => byte.is_space()) { return false }
+  found = parse_line(line) else return false
+  found.received_at is not none and found.sender.words().count() == 1
+}
+
+const max_line_bytes = 1000  // RFC 5322's limit
+
+// Whether the last line of `before` quotes what follows, as a reply does, or is the name of a field
+// in which mail programs keep an earlier separator, such as X-Mailbox-Line or Mail-From.
+fn is_quoting(before: [u8]) -> Bool {
+  (earlier, last) = before.cut_last('\n')
+  start = (last else earlier).trim_end_chars(quote_marks).lower_ascii()
+  start.is_empty() or start.ends_with("-line:") or start.ends_with("-from:")
+}
+
+const quote_marks = ascii_set("> \t")
+
+// What extra/mbox makes of a line, if it takes it for a separator.
+fn parse_line(line: [u8]) -> mbox.Message? {
+  messages = mbox.parse(concat([line, "\n"])) catch _ { return none }
+  messages.first()
+}
+
+// The time on a separator line.
+pub fn time_on(line: [u8]) -> Moment? { (try parse_line(line)).received_at }
+
 // extra/mbox refuses a file that begins with such a line, so this makes its sender a dash, which it
 // knows. It also drops a byte order mark and blank lines from before that line.
 pub fn with_known_first_line(opening: [u8]) -> List<u8> {
   rest = (opening.strip_prefix("\u{feff}") else opening).trim_start_chars(line_endings)
-  if not begins_with_separator(rest) { return rest }
+  (line, _) = rest.cut('\n')
+  if not begins_with_separator(rest) or parse_line(line) is not none { return rest }
 
-  _ = mbox.parse(concat([rest.cut('\n').0, "\n"])) catch _ {
-    return concat(["From - ", rest["From ".size..]])
-  }
-
-  rest
+  // It also refuses a lone CR, which a write leaves if it's interrupted just before the LF.
+  (before_cr, after_cr) = line["From ".size..].cut('\r')
+  concat(["From - ", before_cr, after_cr else [], rest[line.size..]])
 }
 
 const line_endings = ascii_set("\r\n")
 
 // `stored` begins with a separator line of its own, which doesn't count.
 spec fn is_separator_at(stored: [u8], at: Int) -> Bool {
-  appears_at(stored, "From ", at)
-    and at > 0
-    and stored[at - 1] == '\n'
-    and begins_with_separator(stored[at..])
+  appears_at(stored, "From ", at) and at > 0 and begins_message(stored, at)
 }
 
 // Where each separator line begins, of those that begin before `end`.
@@ -68,7 +104,7 @@ fn next_separator(stored: [u8], start: Size) -> Size {
   while rest_at < stored.size {
     offset = stored[rest_at..].find_bytes("From ") else break
     at = rest_at + offset
-    if at > 0 and stored[at - 1] == '\n' and begins_with_separator(stored[at..]) { return at }
+    if at > 0 and begins_message(stored, at) { return at }
     rest_at = at + 1
   }
 
