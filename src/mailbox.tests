@@ -1,3 +1,4 @@
+import time
 import ./bulletin { BulletinCopy }
 
 // Reads a mailbox that arrives in pieces of the given size.
@@ -158,6 +159,18 @@ test "a separator that's only quoted in a header or a text begins no message" {
   )
   contents = "From a@b\n{field}{separator}\nSubject: Bulletin 1 de W1AW\n\n{text}\n"
   expect texts_in(contents) == [text.replace(">>", ">")]
+}
+
+fn arrival_on(date: Str) -> Moment? {
+  audit_of("From gw {date}\nSubject: Bulletin 1 de W1AW\n\n").bulletins.values()[0][0].arrival
+}
+
+test "a separator's date may name its zone, as the date command's does" {
+  expect arrival_on("Tue Jan  5 10:00:00 EST 2027") == time.parse("2027-01-05T15:00:00Z")
+}
+
+test "the start of 1970 is no arrival in local time either" {
+  expect arrival_on("Wed Dec 31 19:00:00 1969") is none
 }
 
 type Line = Int where 0 <= it < 8
