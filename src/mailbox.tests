@@ -173,6 +173,24 @@ test "the start of 1970 is no arrival in local time either" {
   expect arrival_on("Wed Dec 31 19:00:00 1969") is none
 }
 
+test "a separator's time is the same moment however it's written, in any zone" {
+  (hours, zone) = each((0, ""), (0, "UTC"), (-5, "EST"), (1, "CET"), (-8, "-0800"), (14, "+1400"))
+  clock = "{(9 + hours).zero_pad(2)}:00{each("", ":00")}"
+  date = each("Tue Jan  5 {clock} 2027 {zone}", "Tue Jan  5 {clock} {zone} 2027")
+  expect arrival_on(date.trim()) == time.parse("2027-01-05T09:00:00Z")
+}
+
+test "a separator that doesn't tell the moment gives no arrival" {
+  hour = each(0..=14)
+  date = each(
+    "Thu Jan  1 {hour.zero_pad(2)}:00:00 1970",
+    "Wed Dec 31 {23 - hour}:00:00 1969",
+    "Tue Jan  5 10:00:00 IST 2027",
+    "5 Jan 2027",
+  )
+  expect arrival_on(date) is none
+}
+
 type Line = Int where 0 <= it < 8
 
 const lines: List<Text> = [
