@@ -51,7 +51,8 @@
 - A file is a hop log if a piece of its name between dots is `hops`, `hoplog`, `hop-log` or `hop_log`,
   in any case. Each hop log is a path of its own.
 - Times are shown in UTC. A `Received` date with no known zone isn't used, and nor is the `Date`
-  header. A `From ` line's date is UTC unless it has a zone, and the start of 1970 there means unknown.
+  header. A `From ` line's date is UTC unless it has a zone. It's unknown if that zone is, or if
+  it's before 2 January 1970.
 - A copy with no arrival time is named, and has no part in the earliest arrival. If two copies tie for
   that, the first in the mailbox is named.
 - Bytes that aren't valid in a text's charset are shown as `�`, and don't make it unreadable. A part

@@ -35,10 +35,11 @@ pub fn unreadable(headers: Headers, reason: Reason, position: Int) -> Reading {
 }
 
 // The Date header is no arrival, since the sender writes it. Some exporters put the start of 1970
-// on the separator line when they have no date.
+// on the separator line when they have no date, and may write it in local time.
 fn arrival(headers: Headers, on_separator: Moment?) -> Moment? {
-  received.delivery_time(headers)
-    else if on_separator == Moment.epoch() { none } else { on_separator }
+  if received.delivery_time(headers) is some(time) { return time }
+  stored_at = try on_separator
+  if stored_at < Moment.epoch() + 24h { none } else { stored_at }
 }
 
 // A gateway may attach the bulletin as a text file, so those are compared along with the body.

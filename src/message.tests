@@ -2,6 +2,8 @@ import time
 
 const id_header = "X-Bulletin-Number: 42\nX-Origin-Station: W1AW\n"
 
+const stored_at = Moment.epoch() + 48h
+
 // Reads a message that has a bulletin's id and then `rest`.
 fn copy_of(rest: Str, received_at: Moment? = none) -> BulletinCopy {
   match read(concat([id_header, rest]), received_at, 1) {
@@ -15,8 +17,7 @@ test "the arrival is the last delivery, in UTC" {
     "by home; Tue, 5 Jan 2027 09:30:00 -0500",
     "from gw (a; b (c\\))) by home;\n\t5 Jan 2027 14:30 GMT (queued; retried)",
   )
-  found =
-    copy_of("Received: {top}\nReceived: by gw; 5 Jan 2027 14:00 +0000\n\n", Moment.epoch() + 1h)
+  found = copy_of("Received: {top}\nReceived: by gw; 5 Jan 2027 14:00 +0000\n\n", stored_at)
   expect found.arrival == time.parse("2027-01-05T14:30:00Z")
 }
 
@@ -27,7 +28,7 @@ test "without a usable delivery time, the arrival is the separator line's" {
     "Received: by home; 5 Jan 2027 14:00",
     "Received: by home\nReceived: by gw; 5 Jan 2027 14:00 +0000",
   )
-  expect copy_of("{header}\n\n", Moment.epoch() + 1h).arrival == Moment.epoch() + 1h
+  expect copy_of("{header}\n\n", stored_at).arrival == stored_at
   expect copy_of("{header}\n\n", each(none, Moment.epoch())).arrival is none
 }
 

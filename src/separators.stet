@@ -1,6 +1,7 @@
 // Finds the separator lines that extra/mbox takes for body text, such as "From MAILER-DAEMON" or
 // "From root" with no date, or one that an interrupted write left in the middle of a line. Each
 // would hide its message inside the one before.
+import zone
 import extra/mbox
 
 // `rest` runs from the start of a line. Some exports don't quote the From lines of a body, so it
@@ -66,8 +67,18 @@ fn parse_line(line: [u8]) -> mbox.Message? {
   messages.first()
 }
 
-// The time on a separator line.
-pub fn time_on(line: [u8]) -> Moment? { (try parse_line(line)).received_at }
+// The time on a separator line, which is in UTC unless it has a zone.
+pub fn time_on(line: [u8]) -> Moment? {
+  if (try parse_line(line)).received_at is some(time) { return time }
+
+  // extra/mbox reads no date that names its zone, or that has no seconds.
+  (_, after_sender) = (try line.strip_prefix("From ")).cut(' ')
+  date = (try after_sender).utf8_lossy()
+  parsed = try zone.parse_email_date(date.trim())
+  if parsed.has_unknown_zone or not date.has(':') { return none }
+  :unique(time) = parsed.moment_in(zone.Zone.new_utc()) else panic("UTC's clocks never change")
+  time
+}
 
 // extra/mbox refuses a file that begins with such a line, so this makes its sender a dash, which it
 // knows. It also drops a byte order mark and blank lines from before that line.
