@@ -20,7 +20,13 @@ pub fn RelayPath.is_void(self) -> Bool {
 }
 
 // The hops that the copy really went through.
-pub fn RelayPath.used_hops(self) -> List<Hop> { @hops.filter(hop => hop.is_used) }
+pub fn RelayPath.used_hops(self) -> List<Hop> {
+  claim if not lists_used_after_unused(@hops) {
+    result == @hops[..(@hops.find_where(hop => not hop.is_used) else @hops.size)]
+  }
+
+  @hops.filter(hop => hop.is_used)
+}
 
 // A trace or a hop log that's there, but can't be read.
 pub type Damage = trace | hop_log
@@ -52,6 +58,16 @@ pub fn Evidence.is_sound(self) -> Bool {
     every a in @paths {
       every b in @paths {
         every hop in a.hops { not hop.is_used or b.hops.has(hop) }
+      }
+    }
+  }
+
+  // Apart from damage and void paths, it confirms them exactly when each used hop is at the same
+  // place in every path. This doesn't rest on `used_hops`, as `agrees` does.
+  claim if @damage.is_empty() and every path in @paths { not lists_used_after_unused(path.hops) } {
+    result == every a in @paths {
+      every b in @paths {
+        every at, hop in a.hops { not hop.is_used or b.hops.get(at) == hop }
       }
     }
   }
