@@ -35,3 +35,15 @@ awk 'BEGIN {
 "$PROGRAM" undated.mbox > out
 test "$(tail -n 1 out)" = '100,000 messages: 100,000 copies of 100,000 bulletins, 0 unreadable'
 test "$(grep -c '^    | From here: on' out)" = 200000
+
+# One very long line has many a "From " that isn't a separator, and then many writes are interrupted.
+awk 'BEGIN {
+  printf "From gw Tue Jan  5 15:00:00 2027\nSubject: Bulletin 1 de W1AW\n\n"
+  for (i = 1; i <= 500000; i++) printf "Word From "
+  for (i = 1; i <= 100000; i++) printf "From gw Tue Jan  5 15:00:00 2027\nTo: a@b"
+}' > interrupted.mbox
+
+code=0
+"$PROGRAM" interrupted.mbox > out || code=$?
+test "$code" = 1
+test "$(tail -n 1 out)" = '100,001 messages: 0 copies of 0 bulletins, 100001 unreadable'
