@@ -14,6 +14,15 @@
 - **Is an unquoted `From W1AW` above `To: All` a new message, or a bulletin's text?** It could be
   either, if the export doesn't quote `From ` lines. We take it for a message, since a text that's cut
   short usually leaves an unreadable message in the report, and a swallowed copy leaves no sign.
+- **Should a copy be flagged if it has parts that we don't read?** Two copies that differ only in a
+  PDF have the same text. A bulletin that a mailing list wraps in an attached message loses its text
+  and its path, and a hop log named `hops-42.log` doesn't void anything. A line in the record could
+  name such copies, but would also name every copy with a logo or a signature.
+- **Are the dates on the export's `From ` lines in UTC?** We assume so, but some mail programs write
+  local time. A copy with no usable `Received` date is then hours off, and may wrongly be named as the
+  earliest. The alternative is to give it no arrival.
+- **Do stations have names of several words, such as `Shelter 1`?** In a subject we can't tell where
+  one ends, so its message is unreadable. The alternative is to take all that comes before the colon.
 
 ## Rules that must always hold
 1. A path that lists a used hop after an unused one is void, and is never a confirmed route.

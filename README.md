@@ -66,19 +66,20 @@ These are proved, for any messages once they've been parsed:
 
 Two steps that come before those are proved too:
 
-- **Splitting.** extra/mbox splits the mailbox first, and misses separator lines such as
-  `From MAILER-DAEMON` with no date. Each of its messages is cut again at every line that passes our
-  test for one, and nowhere else. No byte is lost in the cutting, and each cut adds one message to the
-  count. That test itself, extra/mbox's splitting, the file's first line and undoing `>From ` are only
-  tested.
-- **Evening out a text** changes nothing but white space. A text in which decoding left a `�` keeps
-  the bytes that were sent as well, again apart from white space. Which white space counts, which
-  parts make up the text, and decoding them are only tested.
+- **Splitting.** extra/mbox splits the mailbox first, and misses some separators, such as
+  `From MAILER-DAEMON` with no date, or one in the middle of a line. Each of its messages is cut again
+  wherever our test finds one, and nowhere else. No byte is lost in that cutting, and each cut adds
+  one message to the count. That test itself, the first split, the file's first line, noticing that a
+  message is cut short and undoing `>From ` are only tested.
+- **Evening out a text** and joining its parts change nothing but white space. A part in which
+  decoding left a `�` keeps the bytes that were sent as well, again apart from white space. Which
+  white space counts, which parts make up the text, and decoding them are only tested.
 
 The rest is only tested: reading ids, hops and times from a message, printing the report, and the
 exit code. The whole report and the exit code are compared with a plain model on generated
 mailboxes, which have six texts, up to three hop logs in a message, damaged traces and hop logs, and
-separator lines with no date. The proofs cover the calls that return, and don't rule out a crash.
+separator lines with no date. Sample messages are also cut at every byte, with and without another
+message after them. The proofs cover the calls that return, and don't rule out a crash.
 
 ## Limits
 
@@ -90,6 +91,8 @@ The report and the exit code give no sign of these:
   has a shorter text, and lacks the rest of any hop log that was in that body.
 - Only text is compared. Copies that differ only in another kind of part, such as a PDF or an
   attached message, have the same text.
+- A hop log under another name, such as `hops-42.log`, or a radio hop whose header doesn't say
+  `with AX25`, isn't seen. The copy's path is confirmed without it.
 
-Every copy's text is kept in memory. A 610 MB mailbox of 500,000 messages took about 3 seconds and
-900 MB.
+Every copy's text is kept in memory. A 590 MB mailbox of 500,000 messages took about 7 seconds and
+760 MB.
