@@ -1,6 +1,7 @@
 // These tests run the real main on a simulated machine.
 import server/scenarios { CommandResult, run_command, start_command }
 import ./model
+import ./samples { file, multipart }
 
 const separator = "From gateway@example.org Tue Jan  5 15:00:00 2027\n"
 
@@ -102,6 +103,46 @@ test "a hop log is checked against the trace, and is no part of the text" with s
     3 messages: 3 copies of 1 bulletin, 0 unreadable
     """
   expect_report(contents, report, exit_code: 1)
+}
+
+// A copy of bulletin 42 that's stored at 14:`minute`. `rest` begins with more of its header.
+fn copy_at(minute: Int, rest: Str) -> Text {
+  "From gw@example.org Tue Jan  5 14:{minute.zero_pad(2)}:00 2027\n"
+    + "Subject: Bulletin 42 de W1AW\n{rest}\n\n"
+}
+
+const trace_header = "X-Gateway-Trace: K1ABC*,N2XYZ*\n"
+const shelter = "Content-Type: text/plain\n\nShelter open."
+
+test "a hop log is found whatever else is in its name" with scenarios {
+  void_log = file("application/octet-stream", "hops-42.log", "K1ABC unused\nN2XYZ used")
+  log = file("text/plain", "Hop.log", "KB1DEF used\nWIDE2-1 unused")
+  workshops = file("text/plain", "workshops.txt", "First aid at noon.")
+  last_hop = file("text/plain", "last-hop.txt", "Signal weak.")
+  contents = copy_at(5, trace_header + multipart("mixed", [shelter, void_log]))
+    + copy_at(6, "X-Gateway-Trace: KB1DEF*\n" + multipart("mixed", [shelter, log]))
+    + copy_at(7, multipart("mixed", [shelter, file("text/plain", "hoplog42.txt", "W3QRS used")]))
+    + copy_at(8, "X-Gateway-Trace: W3QRS*\n" + multipart("mixed", [shelter, workshops, last_hop]))
+  report = """
+    Bulletin 42 from W1AW: 4 copies
+      Earliest arrival: 2027-01-05T14:05:00Z (message 1)
+      Paths:
+        unconfirmed  K1ABC*,N2XYZ* (message 1)
+        void         K1ABC,N2XYZ* (message 1)
+        confirmed    KB1DEF* (message 2)
+        confirmed    KB1DEF*,WIDE2-1 (message 2)
+        confirmed    W3QRS* (messages 3, 4)
+      Paths that disagree: message 1
+      Text (messages 1, 2, 3):
+        | Shelter open.
+      Differing text (message 4):
+        | Shelter open.
+        | First aid at noon.
+        | Signal weak.
+
+    4 messages: 4 copies of 1 bulletin, 0 unreadable
+    """
+  expect_report(contents, report)
 }
 
 test "copies that differ only in an invalid byte are told apart" with scenarios {

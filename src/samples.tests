@@ -15,3 +15,16 @@ pub fn bare_copy(position: Int, number: Str = "1", station: Str = "W1AW") -> Bul
   id = BulletinId { number, station }
   BulletinCopy { position, id, arrival: none, evidence: Evidence {}, wording: Wording { text: "" } }
 }
+
+// Each part, like the result, is its header, a blank line and its body. The boundary differs from
+// that of any multipart inside.
+pub fn multipart(kind: Str, parts: [Str]) -> Text {
+  boundary = "b{parts.sum(part => part.size + 1)}x"
+  "Content-Type: multipart/{kind}; boundary={boundary}\n\n"
+    + parts.map(part => "--{boundary}\n{part}\n").join("")
+    + "--{boundary}--"
+}
+
+pub fn file(content_type: Str, name: Str, body: Str) -> Text {
+  "Content-Type: {content_type}\nContent-Disposition: attachment; filename=\"{name}\"\n\n{body}"
+}
