@@ -1,4 +1,4 @@
-import ./samples { path_of }
+import ./samples { file, path_of }
 
 fn evidence_of(message: Str) -> Evidence {
   (root, _) = mime.parse(message, mime.Limits {})
@@ -94,6 +94,35 @@ test "a hop log is known by its type or its name" {
     "Content-Type: application/octet-stream; name=42.hops",
   )
   expect evidence_of(with_parts(["{header}\n\nA used"])).paths == [path_of("T*"), path_of("A*")]
+}
+
+test "a name's words make it a hop log, whatever is between them" {
+  // These are the words of each name, and whether they make it a hop log.
+  (words, is_log) = each(
+    ("hops", true),
+    ("net HOPS txt", true),
+    ("HopLog txt", true),
+    ("hop log", true),
+    ("hop Hop LOG txt", true),
+    ("workshops txt", false),
+    ("hopscotch", false),
+    ("hoplogs", false),
+    ("shop log", false),
+    ("last hop", false),
+    ("hop logo", false),
+    ("log hop", false),
+    ("hop two log", false),
+  )
+  gap = each(".", "-", "_", " ", "42", "-7.", "é", "\u{1b}")
+  name = each("", gap) + words.replace(" ", gap) + each("", gap)
+  part = file(each("text/plain", "application/octet-stream"), name, "A unused\nT used")
+  found = evidence_of(with_parts([part]))
+  expect found.paths.has(path_of("A T*")) == is_log and found.is_sound() != is_log
+}
+
+test "a folder's name doesn't make a file a hop log" {
+  part = file("text/plain", "hops/notes.txt", "A used")
+  expect evidence_of(with_parts([part])) == Evidence { paths: [path_of("T*")] }
 }
 
 test "other attachments aren't hop logs" {
