@@ -16,8 +16,8 @@
   short usually leaves an unreadable message in the report, and a swallowed copy leaves no sign.
 - **Should a copy be flagged if it has parts that we don't read?** Two copies that differ only in a
   PDF have the same text. A bulletin that a mailing list wraps in an attached message loses its text
-  and its path, and a hop log named `hops-42.log` doesn't void anything. A line in the record could
-  name such copies, but would also name every copy with a logo or a signature.
+  and its path. A line in the record could name such copies, but would also name every copy with a
+  logo or a signature.
 - **Are the dates on the export's `From ` lines in UTC?** We assume so, but some mail programs write
   local time. A copy with no usable `Received` date is then hours off, and may wrongly be named as the
   earliest. The alternative is to give it no arrival.
@@ -57,8 +57,9 @@
 - A hop's call is ASCII letters, digits and `-/.#_`, and is shown in upper case. Paths are distinct if
   any call or mark differs, even on an unused hop. A path with only unused hops can be confirmed: the
   gateway heard that copy directly.
-- A file is a hop log if a piece of its name between dots is `hops`, `hoplog`, `hop-log` or `hop_log`,
-  in any case. Each hop log is a path of its own.
+- A file is a hop log if a run of ASCII letters in its name, in any case, is `hops` or `hoplog`, or
+  is `hop` with `log` as the next run. So `hops-42.log` and `Hop.log` are hop logs, and
+  `workshops.txt` and `last-hop.txt` aren't. Each hop log is a path of its own.
 - Times are shown in UTC. A `Received` date with no known zone isn't used, and nor is the `Date`
   header. A `From ` line's date is UTC unless it has a zone. It's unknown if that zone is, or if
   it's before 2 January 1970.

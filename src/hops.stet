@@ -1,5 +1,6 @@
 // Recovers a copy's relay paths from its message.
 import extra/mime { Headers, Part }
+import ./parts
 import ./received
 import ./relay { Damage, Evidence, Hop, RelayPath }
 
@@ -49,8 +50,17 @@ fn gateway_hops(headers: Headers) -> List<Hop>? {
 
 pub fn is_hop_log(part: Part) -> Bool {
   if part.headers.content_type() == "text/x-hop-log" { return true }
-  name = part.headers.file_name() else return false
-  name.lower_ascii().split('.').any(piece => piece is "hops" | "hoplog" | "hop-log" | "hop_log")
+
+  // `file_name` drops any folders, but gives nothing for a name with a control character.
+  name = part.headers.file_name() else parts.spelled_name(part) else return false
+  lower = name.lower_ascii()
+  var previous: [u8] = []
+  for run in lower.bytes.split_where(byte => not byte.is_letter()) {
+    if run == "hops" or run == "hoplog" or (previous == "hop" and run == "log") { return true }
+    if not run.is_empty() { previous = run }
+  }
+
+  false
 }
 
 // Reads lines such as "K1ABC used 14:02Z". What follows the second word is a remark.
