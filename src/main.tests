@@ -145,6 +145,33 @@ test "a hop log is found whatever else is in its name" with scenarios {
   expect_report(contents, report)
 }
 
+test "a radio hop may say via in place of with" with scenarios {
+  stamps = [
+    "by W3QRS with AX25; Tue, 5 Jan 2027 14:05:00 +0000\n"
+      + "Received: by N2XYZ via AX25; Tue, 5 Jan 2027 14:03:00 +0000\n"
+      + "Received: by K1ABC with AX25; Tue, 5 Jan 2027 14:01:00 +0000",
+    "by mail.example.org (not via AX25) with ESMTP; Tue, 5 Jan 2027 14:09:00 +0000\n"
+      + "Received: by kb1def VIA ax.25 with AX25; Tue, 5 Jan 2027 14:07:00 +0000",
+    "from K1ABC via AX25; Tue, 5 Jan 2027 14:12:00 +0000\n"
+      + "Received: by K1ABC with AX25; Tue, 5 Jan 2027 14:10:00 +0000",
+  ]
+  contents = stamps.map(stamp => copy_at(15, "Received: {stamp}\n\nShelter open.")).join("")
+  report = """
+    Bulletin 42 from W1AW: 3 copies
+      Earliest arrival: 2027-01-05T14:05:00Z (message 1)
+      Paths:
+        confirmed    K1ABC*,N2XYZ*,W3QRS* (message 1)
+        confirmed    KB1DEF* (message 2)
+      No path: message 3
+      Unreadable trace: message 3
+      Text (messages 1, 2, 3):
+        | Shelter open.
+
+    3 messages: 3 copies of 1 bulletin, 0 unreadable
+    """
+  expect_report(contents, report, exit_code: 1)
+}
+
 test "copies that differ only in an invalid byte are told apart" with scenarios {
   header = "Content-Type: text/plain; charset=utf-8\nContent-Transfer-Encoding: quoted-printable"
   contents = ["=E9", "=E8", "=E9"]
