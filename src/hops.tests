@@ -75,6 +75,34 @@ test "stray or lost punctuation in a radio header gives the right path or a dama
     or found == Evidence { damage: [:trace] }
 }
 
+test "a header is one radio hop, under the same rules, however it names the radio" {
+  radio = each(
+    "with AX25",
+    "via AX25",
+    "VIA\n ax.25",
+    "via (2m) AX25",
+    "via AX25 with AX25",
+    "via AX25 with ESMTP",
+    "via TCP with AX25",
+  )
+  all_three = Evidence { paths: [path_of("A* B* C*")] }
+  just_two = Evidence { paths: [path_of("A* C*")] }
+  damaged = Evidence { damage: [:trace] }
+  (stamp, expected) = each(
+    ("by B {radio}; 5 Jan", all_three),
+    ("{radio} by B", all_three),
+    ("from A; by B {radio}, 5 Jan", all_three),
+    ("by B (not {radio})", just_two),
+    ("by B {radio.replace("25", "250")}", just_two),
+    ("from A {radio}", damaged),
+    ("by {radio}", damaged),
+    ("from A (relay by B {radio}", damaged),
+  )
+  headers = "Received: by C {radio}\nReceived: {stamp}\nReceived: by A with AX25\n"
+  expect evidence_of("{headers}\n") == expected
+  expect evidence_of("{headers}X-Gateway-Trace: T*\n\n") == Evidence { paths: [path_of("T*")] }
+}
+
 // Each part is its header, a blank line and its body.
 fn with_parts(parts: [Str]) -> Text {
   "X-Gateway-Trace: T*\nContent-Type: multipart/mixed; boundary=b\n\n--b\n\nHi\n"
