@@ -52,8 +52,9 @@
 - A message is cut short, and so unreadable, if no blank line follows its header or its last line has
   no ending. That includes the last message of a file that doesn't end with a line ending.
 - A damaged trace or hop log gives no path, but its copy still counts for arrival and text. One that
-  lists no hops gives no path either, and isn't damage. A `with AX25` in a `Received` comment is
-  ignored, but if that comment is never closed, the trace is damaged.
+  lists no hops gives no path either, and isn't damage.
+- `via AX25` in a `Received` header counts just as `with AX25` does, and a header that says both is
+  one hop. Either is ignored in a comment, but if that comment is never closed, the trace is damaged.
 - A hop's call is ASCII letters, digits and `-/.#_`, and is shown in upper case. Paths are distinct if
   any call or mark differs, even on an unused hop. A path with only unused hops can be confirmed: the
   gateway heard that copy directly.

@@ -41,7 +41,7 @@ couldn't be written.
 | What | Where it comes from |
 |-|-|
 | Number and station | `X-Bulletin-Number` and `X-Origin-Station`, or else a subject that begins `Bulletin 42 de W1AW` or `Bulletin 42 from W1AW` |
-| Trace | `X-Gateway-Trace: K1ABC*,WIDE2-1`, with a star on **each** used hop. Several such headers make one path, from the bottom up. Without one, each `Received: … by K1ABC with AX25` is a used hop |
+| Trace | `X-Gateway-Trace: K1ABC*,WIDE2-1`, with a star on **each** used hop. Several such headers make one path, from the bottom up. Without one, each `Received: … by K1ABC with AX25` or `via AX25` is a used hop |
 | Hop log | An attachment of type `text/x-hop-log`, or with a name such as `hops-42.log`, `Hop.log` or `hoplog.txt`. Each line is `CALL used` or `CALL unused`, and may go on with a remark. `#` begins a comment line |
 | Arrival | The date on the top `Received` header, or else on the mbox's `From ` line |
 | Text | The body and any other attached text, which is of a `text/` type or named `.txt`, apart from line endings, spaces at the end of a line, and blank lines before and after each part |
@@ -91,8 +91,8 @@ The report and the exit code give no sign of these:
   has a shorter text, and lacks the rest of any hop log that was in that body.
 - Only text is compared. Copies that differ only in another kind of part, such as a PDF or an
   attached message, have the same text.
-- A hop log under another name, such as `route.txt`, or a radio hop whose header doesn't say
-  `with AX25`, isn't seen. The copy's path is confirmed without it.
+- A hop log under another name, such as `route.txt`, or a radio hop whose header says neither
+  `with AX25` nor `via AX25`, isn't seen. The copy's path is confirmed without it.
 
 Every copy's text is kept in memory. A 590 MB mailbox of 500,000 messages took about 7 seconds and
 760 MB.

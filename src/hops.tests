@@ -75,6 +75,11 @@ test "stray or lost punctuation in a radio header gives the right path or a dama
     or found == Evidence { damage: [:trace] }
 }
 
+test "a comment between the radio's words doesn't hide it in an unclosed comment" {
+  expect evidence_of("Received: from A (relay by B with (2m) AX25\n\n")
+    == Evidence { damage: [:trace] }
+}
+
 test "a header is one radio hop, under the same rules, however it names the radio" {
   radio = each(
     "with AX25",

@@ -17,10 +17,10 @@ pub fn radio_receivers(headers: Headers) -> List<Text?> {
   var receivers = List<Text?>()
   for stamp in headers.get_all("Received").reversed() {
     text = mime.decode_header_text(stamp)
-    (plain, is_closed) = without_comments(text)
+    (plain, unclosed) = without_comments(text)
     if names_radio(plain) {
       receivers.push(plain.split(';').filter_map(part => clause(part.words().list(), "by")).first())
-    } else if not is_closed and names_radio(text) {
+    } else if unclosed is some(rest) and (names_radio(text) or names_radio(plain + rest)) {
       receivers.push(none)  // There's no telling where the comment should have ended.
     }
   }
@@ -28,12 +28,12 @@ pub fn radio_receivers(headers: Headers) -> List<Text?> {
   receivers
 }
 
-// Whether "with AX25" is anywhere in the text. A hop that's overlooked would leave no sign.
+// Whether "with AX25" or "via AX25" is anywhere in the text. An overlooked hop would leave no sign.
 fn names_radio(text: Str) -> Bool {
   upper = text.upper_ascii()
   var previous = ""
   for word in upper.split_in(word_breaks) {
-    if previous == "WITH" and word is "AX25" | "AX.25" { return true }
+    if previous is "WITH" | "VIA" and word is "AX25" | "AX.25" { return true }
     if not word.is_empty() { previous = word }
   }
 
@@ -49,24 +49,24 @@ fn clause(words: [Str], keyword: Str) -> Text? {
   if value.lower_ascii() is "from" | "by" | "via" | "with" | "id" | "for" { none } else { value }
 }
 
-// Replaces each comment in a header, which is in parentheses and may nest, with a space. It also
-// returns whether they were all closed.
-fn without_comments(value: Str) -> (Text, Bool) {
-  var plain = "", depth = 0, is_escaped = false
+// Replaces each comment in a header, which is in parentheses and may nest, with a space. If one is
+// never closed, the text stops there, and the rest is returned beside it.
+fn without_comments(value: Str) -> (Text, Text?) {
+  var plain = "", open_starts = List<Size>(), is_escaped = false
   for c in value.chars {
     if is_escaped {
       is_escaped = false
     } else if c == '(' {
-      if depth == 0 { plain.push(' ') }
-      depth += 1
-    } else if depth == 0 {
-      plain.push_char(c)
-    } else if c == ')' {
-      depth -= 1
+      plain.push(' ')
+      open_starts.push(plain.size)
+    } else if c == ')' and open_starts.pop() is some(start) {
+      plain.truncate(start)
     } else {
-      is_escaped = c == '\\'
+      plain.push_char(c)
+      is_escaped = c == '\\' and not open_starts.is_empty()
     }
   }
 
-  (plain, depth == 0)
+  unclosed_at = open_starts.first() else return (plain, none)
+  (plain[..unclosed_at], plain[unclosed_at..])
 }
