@@ -172,6 +172,36 @@ test "a radio hop may say via in place of with" with scenarios {
   expect_report(contents, report, exit_code: 1)
 }
 
+// A body whose plain version has `plain` after its Content-Type.
+fn beside_html(plain: Str, html: Str) -> Text {
+  trace_header + multipart("alternative", [
+    "Content-Type: text/plain\n{plain}",
+    "Content-Type: text/html\n\n{html}",
+  ])
+}
+
+test "HTML is compared if the plain version is an encoded blank" with scenarios {
+  contents = copy_at(5, beside_html("Content-Transfer-Encoding: base64\n\nDQo=", "<p>150 beds</p>"))
+    + copy_at(
+      6,
+      beside_html("Content-Transfer-Encoding: quoted-printable\n\n=20", "<p>15 beds</p>"),
+    )
+    + copy_at(7, beside_html("\n", "<p>150 beds</p>"))
+  report = """
+    Bulletin 42 from W1AW: 3 copies
+      Earliest arrival: 2027-01-05T14:05:00Z (message 1)
+      Paths:
+        confirmed    K1ABC*,N2XYZ* (messages 1, 2, 3)
+      Text (messages 1, 3):
+        | <p>150 beds</p>
+      Differing text (message 2):
+        | <p>15 beds</p>
+
+    3 messages: 3 copies of 1 bulletin, 0 unreadable
+    """
+  expect_report(contents, report)
+}
+
 test "copies that differ only in an invalid byte are told apart" with scenarios {
   header = "Content-Type: text/plain; charset=utf-8\nContent-Transfer-Encoding: quoted-printable"
   contents = ["=E9", "=E8", "=E9"]
