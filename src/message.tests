@@ -1,4 +1,5 @@
 import time
+import ./samples { Transfer, encoded, multipart }
 
 const id_header = "X-Bulletin-Number: 42\nX-Origin-Station: W1AW\n"
 
@@ -140,6 +141,46 @@ fn message_around(part: Str, layout: Int) -> Text {
 test "however a text is sent, it's in the copy's text just once" {
   rest = message_around(each(parts_with("15 beds")), each(0..3))
   expect copy_of(rest).wording.text.trim_prefix("See below.\n") == "15 beds"
+}
+
+// Puts a part alone, beside an HTML version, or after a body.
+fn places_for(part: Str) -> List<Text> {
+  html = "Content-Type: text/html\n\n<p>15 beds"
+  [
+    part,
+    multipart("alternative", [part, html]),
+    multipart("alternative", [html, part]),
+    multipart("alternative", [multipart("mixed", [part, part]), html]),
+    multipart("mixed", ["\nSee below.", part]),
+  ]
+}
+
+const part_types: List<Text> = ["text/plain", "text/html", "text/x-hop-log", "application/pdf"]
+
+test "a part is read the same way in every transfer encoding, blank or not" {
+  header = "Content-Type: {each(part_types)}\n"
+  padding = each("", " ", "\r\n", " \t\r\n".repeat(300))
+  body = padding + each("", "A used", "-") + padding
+  place = each(0..places_for("").size)
+  expect copy_of(places_for(header + encoded(body, each(Transfer.all)))[place])
+    == copy_of(places_for("{header}\n{body}")[place])
+}
+
+test "a part with nothing to read is blank, whatever its charset or its encoding is called" {
+  content_type = "Content-Type: {each(part_types)}"
+  rest = each(
+    "; charset=utf-8\n{encoded("\u{feff}\r\n", each(Transfer.all))}",
+    "; charset=utf-16\n{encoded([0xff, 0xfe, '\r', 0, '\n', 0], :base64)}",
+    "\nContent-Transfer-Encoding: {each("base64", "x-uuencode", "rot13")}\n\n \n",
+  )
+  place = each(0..places_for("").size)
+  expect copy_of(places_for(content_type + rest)[place])
+    == copy_of(places_for("{content_type}\n\n")[place])
+}
+
+test "a damaged plain version isn't passed over as blank" {
+  damaged = "Content-Transfer-Encoding: base64\n\n{each("!!!!", "DQo*!")}"
+  expect copy_of(places_for(damaged)[1]) fails Reason.undecodable
 }
 
 test "a uuencoded text file counts too" {

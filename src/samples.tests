@@ -1,4 +1,5 @@
 // Short ways for tests to write their inputs.
+import codec
 import ./bulletin { BulletinCopy, BulletinId }
 import ./relay { Evidence, Hop, RelayPath }
 import ./wording { Wording }
@@ -27,4 +28,27 @@ pub fn multipart(kind: Str, parts: [Str]) -> Text {
 
 pub fn file(content_type: Str, name: Str, body: Str) -> Text {
   "Content-Type: {content_type}\nContent-Disposition: attachment; filename=\"{name}\"\n\n{body}"
+}
+
+pub type Transfer = identity | base64 | quoted_printable | uuencode
+
+// The last field of a part's header, a blank line, and `bytes` as its body.
+pub fn encoded(bytes: [u8], transfer: Transfer) -> Text {
+  (name, body) = match transfer {
+    :identity => ("8bit", bytes.utf8_lossy())
+    :base64 => ("base64", bytes.chunks(57).map(line => codec.base64(line)).join("\n"))
+    :quoted_printable => ("quoted-printable", bytes.map(byte => quoted(byte)).join("=\n"))
+    :uuencode => ("x-uuencode", "begin 644 x\n{bytes.chunks(3).map(uuencoded).join("")}`\nend")
+  }
+
+  "Content-Transfer-Encoding: {name}\n\n{body}"
+}
+
+fn quoted(byte: u8) -> Text { "={byte.hex(2).upper_ascii()}" }
+
+// A line for up to three bytes.
+fn uuencoded(bytes: [u8]) -> Text {
+  bits = concat([bytes, [0, 0, 0]]).be32(0) else panic("it has at least one byte")
+  digits = [bytes.size] + [26, 20, 14, 8].map(shift => (Int(bits) >> shift) & 63)
+  digits.map(digit => if digit == 0 { "`" } else { "{Char(u8(32 + digit))}" }).join("") + "\n"
 }
