@@ -34,6 +34,7 @@
    copies that list it.
 6. A copy whose text differs from the rest is always pointed out, and no other copy is. Each copy is
    named under its own text alone.
+7. A blank part is blank in every transfer encoding.
 
 ## Other rules
 - Records, paths and differing texts are in the order that the mailbox first has them. A record
@@ -69,6 +70,8 @@
 - Bytes that aren't valid in a text's charset are shown as `�`, and don't make it unreadable. A part
   with `�` in it is also compared by the bytes that were sent, and each of its lines that isn't UTF-8
   is shown again after `As sent:`, with bytes such as `\xE9` spelled out.
+- A part is blank if it has only ASCII white space: as it stands, once its transfer encoding is
+  undone, or in its charset. A no-break space isn't blank, and nor is damaged base64.
 - Of several versions of a body, only the plain one is compared, unless it's blank. HTML and other
   marked-up text is compared and shown as its source.
 - An unquoted line that begins `From ` begins a message if the rest of it has a time and a year, is

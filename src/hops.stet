@@ -65,7 +65,7 @@ pub fn is_hop_log(part: Part) -> Bool {
 
 // Reads lines such as "K1ABC used 14:02Z". What follows the second word is a remark.
 fn logged_hops(log: Part) -> List<Hop>? {
-  _ = log.decoded_body_strict() catch _ { return none }
+  _ = try parts.decoded(log)
   text = log.text_lossy()  // A remark may be in any charset, and `hop` refuses a garbled call.
 
   var hops = List<Hop>()

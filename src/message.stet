@@ -3,6 +3,7 @@ import extra/mime { Headers, Part }
 import ./bulletin { BulletinCopy, Reading, Reason, Unreadable }
 import ./hops
 import ./identity
+import ./parts
 import ./received
 import ./wording { Wording }
 
@@ -52,7 +53,7 @@ fn wording_of(root: Part) -> Wording {
   var wording = Wording { text: "" }
   for part in body + attached {
     if hops.is_hop_log(part) { continue }
-    bytes = part.decoded_body_strict() catch _ { fail Reason.undecodable }
+    bytes = parts.decoded(part) else fail Reason.undecodable
 
     // Radio noise that isn't valid in the charset just makes the text differ.
     wording.append(Wording.of(part.text_lossy(), bytes))
@@ -72,7 +73,7 @@ fn is_text(part: Part) -> Bool {
 // text/enriched would count again as an attachment.
 fn pruned(part: Part) -> Part {
   kept = part.parts.filter_map(inner => {
-    is_decoy = not inner.is_multipart and (hops.is_hop_log(inner) or inner.body.trim().is_empty())
+    is_decoy = not inner.is_multipart and (hops.is_hop_log(inner) or parts.is_blank(inner))
     if is_decoy { none } else { pruned(inner) }
   })
 

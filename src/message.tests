@@ -158,7 +158,7 @@ fn places_for(part: Str) -> List<Text> {
 const part_types: List<Text> = ["text/plain", "text/html", "text/x-hop-log", "application/pdf"]
 
 test "a part is read the same way in every transfer encoding, blank or not" {
-  header = "Content-Type: {each(part_types)}\n"
+  header = "Content-Type: {each(part_types)}{each("", "; charset=utf-16")}\n"
   padding = each("", " ", "\r\n", " \t\r\n".repeat(300))
   body = padding + each("", "A used", "-") + padding
   place = each(0..places_for("").size)

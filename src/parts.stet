@@ -1,4 +1,4 @@
-// What a MIME part is called.
+// What a MIME part is called, and whether there's anything in it.
 import extra/mime { Part }
 
 // The file's name as its sender spelled it, with any folders and control characters.
@@ -9,4 +9,34 @@ pub fn spelled_name(part: Part) -> Text? {
 fn name_in(part: Part, field: Str, parameter: Str) -> Text? {
   name = try part.headers.param_lossy(field, parameter)
   if name.is_blank() { none } else { name }
+}
+
+// Undoes the transfer encoding, or returns none if that's damaged or unknown. A body that's blank
+// as it stands has nothing to undo.
+pub fn decoded(part: Part) -> List<u8>? {
+  if part.body.trim().is_empty() { return List<u8>() }
+  part.decoded_body_strict() catch _ { return none }
+}
+
+// Whether it's only white space. A damaged part isn't blank, since it might have held anything.
+pub fn is_blank(part: Part) -> Bool {
+  if part.body.trim().is_empty() { return true }
+
+  // This saves decoding all of a large file.
+  if part.body.size > opening_bytes {
+    (lines, _) = part.body[..opening_bytes].cut_last('\n')
+    if ink_size(Part { ..part, body: lines, parts: [] }) > max_cut_debris { return false }
+  }
+
+  ink_size(part) == 0 and decoded(part) is not none
+}
+
+const opening_bytes = 512
+
+// Cutting an escape or a character in two leaves fewer bytes than this.
+const max_cut_debris = 16
+
+// The size without the white space around it, as bytes or in its charset, whichever is less.
+fn ink_size(part: Part) -> Size {
+  min(part.decoded_body_lossy().trim().size, part.text_lossy().trim().size)
 }
