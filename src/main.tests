@@ -202,6 +202,38 @@ test "HTML is compared if the plain version is an encoded blank" with scenarios 
   expect_report(contents, report)
 }
 
+test "parts that aren't read are named at the end of the record" with scenarios {
+  form = file("application/pdf", "ics213.pdf", "%PDF 150 beds")
+  other_form = file("application/pdf", "ics213.pdf", "%PDF 15 beds")
+  blank_form = file("application/pdf", "blank.pdf", "")
+  logo = "Content-Type: image/png\n\nPNG"
+  wrapped = "Content-Type: message/rfc822\n\nSubject: Bulletin 42 de W1AW\n"
+    + "X-Gateway-Trace: K1ABC,N2XYZ*\n\nShelter shut."
+  contents = copy_at(5, trace_header + multipart("mixed", [shelter, form]))
+    + copy_at(
+      6,
+      trace_header + multipart("mixed", [shelter, "{logo} one", other_form, "{logo} two"]),
+    )
+    + copy_at(7, trace_header + multipart("mixed", [shelter, blank_form]))
+    + copy_at(8, multipart("mixed", ["Content-Type: text/plain\n", wrapped]))
+  report = """
+    Bulletin 42 from W1AW: 4 copies
+      Earliest arrival: 2027-01-05T14:05:00Z (message 1)
+      Paths:
+        confirmed    K1ABC*,N2XYZ* (messages 1, 2, 3)
+      No path: message 4
+      Text (messages 1, 2, 3):
+        | Shelter open.
+      Differing text (message 4): empty
+      Not read: ics213.pdf (messages 1, 2)
+      Not read: image/png (message 2)
+      Not read: message/rfc822 (message 4)
+
+    4 messages: 4 copies of 1 bulletin, 0 unreadable
+    """
+  expect_report(contents, report)
+}
+
 test "copies that differ only in an invalid byte are told apart" with scenarios {
   header = "Content-Type: text/plain; charset=utf-8\nContent-Transfer-Encoding: quoted-printable"
   contents = ["=E9", "=E8", "=E9"]
