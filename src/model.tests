@@ -42,6 +42,18 @@ pub table Separator | line: Str                          | minute: Minute? {
 pub type Log = same_as_trace | listing(Hops) | damaged(Hops)
 pub type Logs = List<Log> where it.size <= 3
 
+// `label` is how the report names a file that it doesn't read.
+pub table File | part: Str                                      | label: Str {
+  form         | "application/pdf; name=a.pdf\n\n150"           | "a.pdf"
+  other_form   | "application/pdf; name=a.pdf\n\n15"            | "a.pdf"
+  upper_form   | "application/pdf; name=A.pdf\n\n15"            | "A.pdf"
+  logo         | "image/png\n\nPNG"                             | "image/png"
+  wrapped      | "message/rfc822\n\nX-Gateway-Trace: A,B*\n\nb" | "message/rfc822"
+  blank        | "image/png\nContent-Transfer-Encoding: base64\n\nDQo=" | ""
+}
+
+pub type Files = List<File> where it.size <= 3
+
 pub data Sent {
   separator: Separator,
   id: Id,
@@ -50,6 +62,7 @@ pub data Sent {
   logs: Logs,
   minute: Minute?,
   body: Body,
+  files: Files,
 }
 
 // The mailbox has a message that isn't a bulletin for each none.
@@ -63,11 +76,13 @@ fn message_of(sent: Sent) -> Text {
   stamp = if sent.minute is some(m) { "Received: by home; 5 Jan 2027 09:{m} -0500\n" } else { "" }
   damage = if sent.is_trace_damaged { ",?" } else { "" }
   logs = sent.logs.map(log => "--x\nContent-Type: text/x-hop-log\n\n{log_text(log, sent.trace)}\n")
+  files = sent.files.map(file => "--x\nContent-Type: {file.part}\n")
   "{sent.separator.line}\n{stamp}"
     + "X-Bulletin-Number: {sent.id.number}\nX-Origin-Station: {sent.id.station}\n"
     + "X-Gateway-Trace: {spelled(sent.trace)}{damage}\nContent-Type: multipart/mixed; boundary=x\n\n"
     + "--x\nContent-Type: text/plain; charset=utf-8\n"
-    + "Content-Transfer-Encoding: quoted-printable\n\n{sent.body.sent}\n{logs.join("")}--x--\n\n"
+    + "Content-Transfer-Encoding: quoted-printable\n\n{sent.body.sent}\n"
+    + "{logs.join("")}{files.join("")}--x--\n\n"
 }
 
 fn log_text(log: Log, trace: Hops) -> Text {
@@ -112,7 +127,7 @@ pub fn report_of(mails: [Sent?]) -> Text {
 
     id = copies[0].1.id
     report += "Bulletin {id.number} from {id.station}: {copies.size.with_noun("copy", "copies")}\n"
-    report += arrivals(copies) + paths(copies) + texts(copies) + "\n"
+    report += arrivals(copies) + paths(copies) + texts(copies) + unread(copies) + "\n"
   }
 
   if other_count > 0 { report += "Unreadable messages:\n{others}\n" }
@@ -223,4 +238,21 @@ fn votes(copies: [(Int, Sent)], shown: Str) -> Int {
 
 fn version(label: Str, copies: [(Int, Sent)], shown: Str) -> Text {
   "  {label} ({naming(copies, sent => sent.body.shown == shown)}):{shown}\n"
+}
+
+fn unread(copies: [(Int, Sent)]) -> Text {
+  var labels = List<Text>()
+  for (_, sent) in copies {
+    for file in sent.files {
+      if file != :blank { labels.push_unique(file.label) }
+    }
+  }
+
+  var lines = ""
+  for label in labels {
+    having = naming(copies, sent => sent.files.any(file => file.label == label))
+    lines += "  Not read: {label} ({having})\n"
+  }
+
+  lines
 }

@@ -1,0 +1,112 @@
+import ./mailbox
+import ./samples { Transfer, encoded, file, multipart }
+
+// The report on one copy, which has `rest` after its subject.
+fn report_on(rest: Str) -> Text {
+  mail = "From gw@net\nSubject: Bulletin 1 de W1AW\n{rest}\n"
+  var unread: List<u8>? = copy mail.bytes, report = List<u8>()
+  write(mailbox.read(() => unread.take()), bytes => report.extend(bytes))
+  report.utf8_lossy()
+}
+
+// What follows `label` on each line that begins with it.
+fn lines_after(label: Str, report: Str) -> List<Text> {
+  report.lines().filter_map(line => line.strip_prefix(label).map(rest => copy rest))
+}
+
+fn unread_in(rest: Str) -> List<Text> {
+  lines_after("  Not read: ", report_on(rest)).map(line => copy line.trim_suffix(" (message 1)"))
+}
+
+// Each part gets a mark of its own in place of the @, so that it can be found in the report.
+// `label` is how the report would name it, and is empty for a kind that's never named.
+table Kind  | header: Str                                 | label: Str {
+  plain     | "Content-Type: text/plain"                  | ""
+  html      | "Content-Type: text/html"                   | ""
+  enriched  | "Content-Type: text/enriched"               | ""
+  text_file | "Content-Type: text/plain; name=@.txt"      | ""
+  csv_file  | "Content-Type: text/csv; name=@.csv"        | "@.csv"
+  txt_file  | "Content-Type: application/octet-stream; name=@.txt" | "@.txt"
+  pdf_file  | "Content-Type: application/pdf; name=@.pdf" | "@.pdf"
+  attached  | "Content-Type: audio/x-@\nContent-Disposition: attachment" | "audio/x-@"
+  logo      | "Content-Type: image/x-@"                   | "image/x-@"
+  wrapped   | "Content-Type: message/rfc822; name=@.eml"  | "@.eml"
+  typed_log | "Content-Type: text/x-hop-log"              | ""
+  named_log | "Content-Type: text/plain; name=hops-1.log" | ""
+}
+
+type Grouping = mixed | alternative | related
+type Branches = List<Tree> where it.size <= 4
+type Tree = leaf(Kind, Transfer) | blank(Kind, Transfer) | group(Grouping, Branches)
+
+// `rivals` are the marks of the other versions, in each multipart/alternative that it's part of a
+// version of. Each of those marks begins with one of these.
+data Leaf { mark: Text, kind: Kind, rivals: List<Text> }
+
+// A part's mark is its place in the tree, such as m02z.
+fn written(tree: Tree, place: Str, rivals: [Text], edit leaves: List<Leaf>) -> Text {
+  mark = "{place}z"
+  match tree {
+    :leaf(kind, transfer) => {
+      leaves.push(Leaf { mark, kind, rivals })
+      "{kind.header.replace("@", mark)}\n{encoded("{mark} used", transfer)}"
+    }
+    :blank(kind, transfer) => "{kind.header.replace("@", mark)}\n{encoded(" \r\n", transfer)}"
+    :group(grouping, branches) => {
+      var inside = List<Text>()
+      for at, branch in branches {
+        // Only plain text and HTML can be a piece of a version. Any other part is a whole one.
+        var others: List<Text> = if branch is :group(_, _) or branch is :leaf(:plain | :html, _) {
+          rivals
+        } else {
+          []
+        }
+
+        if grouping == :alternative {
+          for other in 0..branches.size {
+            if other != at { others.push("{place}{other}") }
+          }
+        }
+
+        inside.push(written(branch, "{place}{at}", others, edit leaves))
+      }
+
+      multipart(grouping.name, inside.map(part => part[..]))
+    }
+  }
+}
+
+fn expect_nothing_overlooked(tree: Tree) {
+  var leaves = List<Leaf>()
+  rest = written(tree, "m", [], edit leaves)
+  report = report_on(rest)
+  expect report.ends_with("0 unreadable\n")
+
+  text = lines_after("    | ", report)
+  var unread = List<Text>()
+  for leaf in leaves {
+    is_compared = text.has("{leaf.mark} used")
+    is_logged = report.contains("  {leaf.mark.upper_ascii()}* (")
+    is_version = leaf.kind is :plain | :html | :enriched | :logo
+      and leaf.rivals.any(rival => text.any(line => line.starts_with(rival)))
+    expect is_logged == (leaf.kind is :typed_log | :named_log) and not (is_logged and is_compared)
+    if not (is_compared or is_logged or is_version) {
+      unread.push(leaf.kind.label.replace("@", leaf.mark))
+    }
+  }
+
+  expect unread_in(rest) == unread
+}
+
+test "each part is blank, compared, another version, a hop log or else named" (tree: Tree) {
+  expect_nothing_overlooked(tree)
+}
+
+test "that holds for any two parts, in any two levels of multipart" {
+  first = each(Tree.leaf(each(Kind.all), :identity), Tree.blank(:plain, :base64))
+  inner = Tree.group(each(Grouping.all), [first, :leaf(each(Kind.all), :identity)])
+  expect_nothing_overlooked(each(inner, Tree.group(each(Grouping.all), [
+    :leaf(:plain, :identity),
+    inner,
+  ])))
+}
