@@ -14,10 +14,6 @@
 - **Is an unquoted `From W1AW` above `To: All` a new message, or a bulletin's text?** It could be
   either, if the export doesn't quote `From ` lines. We take it for a message, since a text that's cut
   short usually leaves an unreadable message in the report, and a swallowed copy leaves no sign.
-- **Should a copy be flagged if it has parts that we don't read?** Two copies that differ only in a
-  PDF have the same text. A bulletin that a mailing list wraps in an attached message loses its text
-  and its path. A line in the record could name such copies, but would also name every copy with a
-  logo or a signature.
 - **Are the dates on the export's `From ` lines in UTC?** We assume so, but some mail programs write
   local time. A copy with no usable `Received` date is then hours off, and may wrongly be named as the
   earliest. The alternative is to give it no arrival.
@@ -35,6 +31,8 @@
 6. A copy whose text differs from the rest is always pointed out, and no other copy is. Each copy is
    named under its own text alone.
 7. A blank part is blank in every transfer encoding.
+8. Each part of a readable copy that isn't blank is compared as text, is another version of the body,
+   is read as a hop log, or is named as not read.
 
 ## Other rules
 - Records, paths and differing texts are in the order that the mailbox first has them. A record
@@ -49,7 +47,8 @@
 - A message is unreadable if it lacks a number or a station, gives two different ones in its headers,
   has a garbled one, or has text whose transfer encoding is damaged or unknown.
 - It's also unreadable if its MIME is malformed or cut short, or has over 1 MiB of header, 10,000
-  parts or 100 levels, since the missing piece might have voided its path.
+  parts or 100 levels, since the missing piece might have voided its path. That includes a malformed
+  header in an attached message, even a line of nothing but spaces at its top.
 - A message is cut short, and so unreadable, if no blank line follows its header or its last line has
   no ending. That includes the last message of a file that doesn't end with a line ending.
 - A damaged trace or hop log gives no path, but its copy still counts for arrival and text. One that
@@ -74,6 +73,11 @@
   undone, or in its charset. A no-break space isn't blank, and nor is damaged base64.
 - Of several versions of a body, only the plain one is compared, unless it's blank. HTML and other
   marked-up text is compared and shown as its source.
+- A record ends with a `Not read:` line for each distinct name of a part that isn't read, in the
+  order that its copies first have them. The name is the file's exactly as spelled, with any folders,
+  or else the part's type. These lines change no path's standing, no text and no exit code.
+- A part of a `multipart/alternative` is another version of the body, whatever its type, if text in
+  another of them is compared. But one that has a file name or is marked as an attachment is a file.
 - An unquoted line that begins `From ` begins a message if the rest of it has a time and a year, is
   just an address or `MAILER-DAEMON`, is empty or begins with a lone dash. Any other does if the lines
   right below it are header fields, and one is `Return-Path`, `Received`, `Message-ID`, `Date`, `From`,

@@ -46,6 +46,10 @@ couldn't be written.
 | Arrival | The date on the top `Received` header, or else on the mbox's `From ` line |
 | Text | The body and any other attached text, which is of a `text/` type or named `.txt`, apart from line endings, spaces at the end of a line, and blank lines before and after each part |
 
+Any other part, such as a PDF, a logo or an attached message, isn't opened or compared. Unless it's
+blank or another version of the body, it's named at the end of the record, to be opened by hand:
+`Not read: ics213.pdf (messages 1, 2)`.
+
 NOTES.md has the finer rules, and the open questions about these formats.
 
 ## What's proved, and what's tested
@@ -89,8 +93,8 @@ The report and the exit code give no sign of these:
   `From root` when it has no header below it or doesn't begin a line.
 - A message that isn't multipart looks whole if it's cut at the end of a line of its body. It then
   has a shorter text, and lacks the rest of any hop log that was in that body.
-- Only text is compared. Copies that differ only in another kind of part, such as a PDF or an
-  attached message, have the same text.
+- Only one version of a body is compared, so copies whose plain versions match have the same text,
+  whatever their HTML says. Anything before a multipart's first part or after its last is ignored.
 - A hop log under another name, such as `route.txt`, or a radio hop whose header says neither
   `with AX25` nor `via AX25`, isn't seen. The copy's path is confirmed without it.
 

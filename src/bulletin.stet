@@ -19,6 +19,7 @@ pub data BulletinCopy {
   arrival: Moment?,
   evidence: Evidence,
   wording: Wording,
+  unread: List<Text> = [],  // the name of each part that has to be opened by hand
 }
 
 pub spec fn in_mailbox_order(copies: [BulletinCopy]) -> Bool {

@@ -11,6 +11,12 @@ fn name_in(part: Part, field: Str, parameter: Str) -> Text? {
   if name.is_blank() { none } else { name }
 }
 
+// Whether it has a name, or is marked as an attachment.
+pub fn is_file(part: Part) -> Bool {
+  disposition = part.headers.get("Content-Disposition") else []
+  spelled_name(part) is not none or disposition.lower_ascii().starts_with("attachment")
+}
+
 // Undoes the transfer encoding, or returns none if that's damaged or unknown. A body that's blank
 // as it stands has nothing to undo.
 pub fn decoded(part: Part) -> List<u8>? {
@@ -21,6 +27,7 @@ pub fn decoded(part: Part) -> List<u8>? {
 // Whether it's only white space. A damaged part isn't blank, since it might have held anything.
 pub fn is_blank(part: Part) -> Bool {
   if part.body.trim().is_empty() { return true }
+  if part.is_multipart { return not part.body.trim().has('\n') }  // It has just its last boundary.
 
   // This saves decoding all of a large file.
   if part.body.size > opening_bytes {

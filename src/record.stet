@@ -101,3 +101,29 @@ pub fn distinct_paths(copies: [BulletinCopy]) -> Map<RelayPath, Listing> {
 
   paths
 }
+
+spec fn positions_leaving(copies: [BulletinCopy], name: Text) -> [Int] {
+  copies.filter(found => found.unread.has(name)).map(found => found.position)
+}
+
+// The names of the parts that weren't read, in the order that the mailbox first has them, and the
+// positions of the copies that have each.
+pub fn unread_parts(copies: [BulletinCopy]) -> Map<Text, List<Int>> {
+  proved require in_mailbox_order(copies)
+
+  // Beside a name are all the copies that have it, once each and in order, and no other.
+  claim every name, positions in result { positions == positions_leaving(copies, name) }
+  claim every name: Text {
+    result.has(name) == any found in copies { found.unread.has(name) }
+  }
+
+  var names = Map<Text, List<Int>>()
+  for found in copies {
+    for name in found.unread {
+      edit positions = names.get_or_insert(name, [])
+      if positions.last() != found.position { positions.push(found.position) }
+    }
+  }
+
+  names
+}

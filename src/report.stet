@@ -34,7 +34,11 @@ fn record_text(copies: [BulletinCopy]) -> Text {
 
   id = copies[0].id
   heading = "Bulletin {id.number} from {id.station}: {copy_count(copies.size)}\n"
-  heading + arrival_section(copies) + path_section(copies) + text_section(copies)
+  heading
+    + arrival_section(copies)
+    + path_section(copies)
+    + text_section(copies)
+    + unread_section(copies)
 }
 
 fn arrival_section(copies: [BulletinCopy]) -> Text {
@@ -102,6 +106,14 @@ fn noise_text(as_sent: [u8]) -> Text {
 fn escaped(byte: u8) -> Text {
   is_plain = byte is ' '..='~' and byte != '\\'
   if is_plain { "{Char(byte)}" } else { "\\x{byte.hex(2).upper_ascii()}" }
+}
+
+fn unread_section(copies: [BulletinCopy]) -> Text {
+  proved require in_mailbox_order(copies)
+
+  record.unread_parts(copies)
+    .map((name, positions) => "  Not read: {printable(name)} ({message_list(positions)})\n")
+    .join("")
 }
 
 // Returns a line that names the copies that `applies` to, or nothing if there are none.

@@ -43,15 +43,16 @@ type Tree = leaf(Kind, Transfer) | blank(Kind, Transfer) | group(Grouping, Branc
 // version of. Each of those marks begins with one of these.
 data Leaf { mark: Text, kind: Kind, rivals: List<Text> }
 
-// A part's mark is its place in the tree, such as m02z.
+// A part's mark is its place in the tree, such as m02z. Each body begins with an empty line, which
+// makes it well formed as an attached message too.
 fn written(tree: Tree, place: Str, rivals: [Text], edit leaves: List<Leaf>) -> Text {
   mark = "{place}z"
   match tree {
     :leaf(kind, transfer) => {
       leaves.push(Leaf { mark, kind, rivals })
-      "{kind.header.replace("@", mark)}\n{encoded("{mark} used", transfer)}"
+      "{kind.header.replace("@", mark)}\n{encoded("\n{mark} used", transfer)}"
     }
-    :blank(kind, transfer) => "{kind.header.replace("@", mark)}\n{encoded(" \r\n", transfer)}"
+    :blank(kind, transfer) => "{kind.header.replace("@", mark)}\n{encoded("\r\n \n", transfer)}"
     :group(grouping, branches) => {
       var inside = List<Text>()
       for at, branch in branches {
@@ -87,8 +88,15 @@ fn expect_nothing_overlooked(tree: Tree) {
   for leaf in leaves {
     is_compared = text.has("{leaf.mark} used")
     is_logged = report.contains("  {leaf.mark.upper_ascii()}* (")
-    is_version = leaf.kind is :plain | :html | :enriched | :logo
-      and leaf.rivals.any(rival => text.any(line => line.starts_with(rival)))
+    rivals = leaves.filter(other => leaf.rivals.any(start => other.mark.starts_with(start)))
+    has_compared_rival = rivals.any(other => text.has("{other.mark} used"))
+    is_version = match leaf.kind {
+      :plain | :html => has_compared_rival
+      // It may be a version of a version, which has to be accounted for in its turn.
+      :enriched | :logo => has_compared_rival or rivals.any(other => other.kind is :plain | :html)
+      else => false
+    }
+
     expect is_logged == (leaf.kind is :typed_log | :named_log) and not (is_logged and is_compared)
     if not (is_compared or is_logged or is_version) {
       unread.push(leaf.kind.label.replace("@", leaf.mark))
@@ -105,8 +113,48 @@ test "each part is blank, compared, another version, a hop log or else named" (t
 test "that holds for any two parts, in any two levels of multipart" {
   first = each(Tree.leaf(each(Kind.all), :identity), Tree.blank(:plain, :base64))
   inner = Tree.group(each(Grouping.all), [first, :leaf(each(Kind.all), :identity)])
-  expect_nothing_overlooked(each(inner, Tree.group(each(Grouping.all), [
-    :leaf(:plain, :identity),
-    inner,
-  ])))
+  outer = Tree.group(each(Grouping.all), [:leaf(:plain, :identity), inner])
+  expect_nothing_overlooked(each(inner, outer))
+}
+
+test "a part is named exactly as it's spelled, or else by its type" {
+  (header, name) = each(
+    ("Content-Disposition: attachment; filename=\"ICS 213.Pdf\"", "ICS 213.Pdf"),
+    ("Content-Disposition: attachment; filename=\"forms/a.pdf\"", "forms/a.pdf"),
+    ("Content-Disposition: attachment; filename*=utf-8''caf%C3%A9.pdf", "café.pdf"),
+    ("Content-Disposition: attachment; filename=\"\"", "application/pdf"),
+    ("Content-Disposition: inline", "application/pdf"),
+  )
+  expect unread_in("Content-Type: Application/PDF\n{header}\n\n%PDF") == [name]
+}
+
+test "a name can't command the terminal, or forge a line of the report" {
+  part = file("application/pdf", "=?utf-8?Q?a=1B[2J=0Ab=E2=80=AE.pdf?=", "%PDF")
+  expect unread_in(part) == ["a\u{fffd}[2J\u{fffd}b\u{fffd}.pdf"]
+}
+
+test "a file is named even if it's damaged, or has much white space before its contents" {
+  rest = each(
+    "Content-Transfer-Encoding: base64\n\n!!!!",
+    "Content-Transfer-Encoding: rot13\n\nUv",
+    encoded(" \n".repeat(1000) + "x", each(Transfer.all)),
+  )
+  expect unread_in("Content-Type: application/pdf\n{rest}") == ["application/pdf"]
+}
+
+test "a file that's uuencoded in the body is named" {
+  body = "\nSee below.\nbegin 644 ics213.pdf\n',34@8F5D<P``\n`\nend\n"
+  rest = each(body, multipart("alternative", [body, "\nHi"]), multipart("related", ["\n", body]))
+  expect unread_in(rest) == ["ics213.pdf"]
+}
+
+test "a multipart with no parts is named only if it holds something" {
+  header = "Content-Type: multipart/mixed; boundary=b\n\n"
+  expect unread_in("{header}--b--").is_empty()
+  expect unread_in("{header}15 beds\n--b--") == ["multipart/mixed"]
+}
+
+test "an attached message with a malformed header still makes its copy unreadable" {
+  rest = multipart("mixed", ["\nHi", "Content-Type: message/rfc822\n\n{each("15 beds", " \n")}"])
+  expect report_on(rest).ends_with("1 unreadable\n")
 }
