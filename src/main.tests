@@ -309,6 +309,28 @@ test "a message whose separator has no date isn't taken for part of the one befo
   expect_report(contents, report, exit_code: 1)
 }
 
+test "exports that each begin with a byte order mark can be joined" with scenarios {
+  exports = [
+    copy_at(5, "{trace_header}\nShelter open."),
+    copy_at(10, "X-Gateway-Trace: KB1DEF*\n\nShelter open."),
+    "From MAILER-DAEMON\nSubject: Bulletin 42 de W1AW\nX-Gateway-Trace: W3QRS*\n\nShelter open.\n\n",
+  ]
+  report = """
+    Bulletin 42 from W1AW: 3 copies
+      Earliest arrival: 2027-01-05T14:05:00Z (message 1)
+      No arrival time: message 3
+      Paths:
+        confirmed    K1ABC*,N2XYZ* (message 1)
+        confirmed    KB1DEF* (message 2)
+        confirmed    W3QRS* (message 3)
+      Text (messages 1, 2, 3):
+        | Shelter open.
+
+    3 messages: 3 copies of 1 bulletin, 0 unreadable
+    """
+  expect_report(exports.map(contents => "\u{feff}{contents}").join(""), report)
+}
+
 test "a dash reads standard input" with scenarios {
   contents = mail("Bulletin 1 de W1AW", "\nHi")
   with_mailbox(contents, () => {
