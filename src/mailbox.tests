@@ -40,6 +40,40 @@ test "an export with a byte order mark is read" {
   expect texts_in("\u{feff}{first}One\n") == ["One"]
 }
 
+test "a byte order mark before a line changes nothing if it's a separator, and else is text" {
+  line = each(
+    "From gw Tue Jan  5 16:00:00 2027",
+    "From gw Tue Jan  5 16:00 EST 2027",
+    "From MAILER-DAEMON",
+    "From a@b",
+    "From - x",
+    "From ",
+    "From root",
+    "From noon on.",
+    "From : Ann",
+    ">From a@b",
+  )
+  above = each("{first}One\n", "{first}One\n\n", first.trim_suffix("\n"))
+  below = each("\nSubject: Bulletin 2 de W1AW\n\nTwo\n", "\nTwo\n", "")
+  marks = "\u{feff}".repeat(each(1, 2))  // An empty export is just its mark.
+  ending = each("\n", "\r\n")
+  plain = audit_of("{above}{line}{below}".replace("\n", ending))
+  marked = audit_of("{above}{marks}{line}{below}".replace("\n", ending), each(1, 4096))
+
+  expect marked.message_count == plain.message_count
+  if plain.message_count == 2 {
+    expect marked == plain
+  } else {
+    expect marked.bulletins.all((_, copies) => copies[0].wording.text.contains("{marks}{line}"))
+  }
+}
+
+test "nor does one change anything before the file's first separator" {
+  start = each("\u{feff}\u{feff}", "\n\u{feff}", "\u{feff}\r\n\u{feff}")
+  contents = each(first, "From root\nSubject: Bulletin 1 de W1AW\n\n") + "One\n"
+  expect texts_in(start + contents) == ["One"]
+}
+
 test "a file that only looks like a mailbox is still refused" {
   contents = each("From the desk of Ann\n\nHello\n", "From root\rSubject: Hi\r\rHello\r")
   expect audit_of(contents) fails mbox.FormatError

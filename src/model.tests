@@ -55,6 +55,7 @@ pub table File | part: Str                                      | label: Str {
 pub type Files = List<File> where it.size <= 3
 
 pub data Sent {
+  has_mark: Bool,  // whether a byte order mark comes before its separator
   separator: Separator,
   id: Id,
   trace: Hops,
@@ -77,7 +78,8 @@ fn message_of(sent: Sent) -> Text {
   damage = if sent.is_trace_damaged { ",?" } else { "" }
   logs = sent.logs.map(log => "--x\nContent-Type: text/x-hop-log\n\n{log_text(log, sent.trace)}\n")
   files = sent.files.map(file => "--x\nContent-Type: {file.part}\n")
-  "{sent.separator.line}\n{stamp}"
+  mark = if sent.has_mark { "\u{feff}" } else { "" }
+  "{mark}{sent.separator.line}\n{stamp}"
     + "X-Bulletin-Number: {sent.id.number}\nX-Origin-Station: {sent.id.station}\n"
     + "X-Gateway-Trace: {spelled(sent.trace)}{damage}\nContent-Type: multipart/mixed; boundary=x\n\n"
     + "--x\nContent-Type: text/plain; charset=utf-8\n"
