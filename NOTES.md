@@ -82,6 +82,8 @@
   just an address or `MAILER-DAEMON`, is empty or begins with a lone dash. Any other does if the lines
   right below it are header fields, and one is `Return-Path`, `Received`, `Message-ID`, `Date`, `From`,
   `To`, `Subject`, `Content-Type` or one of the three `X-` headers in README.md. Otherwise it's text.
+- Where a line is byte order marks and then a separator, as when exports are joined, the mailbox is
+  read as if they weren't there. Before any other line below the first separator, a mark is text.
 - In the middle of a line, as after an interrupted write, `From SENDER Tue Jan  5 15:00:00 2027` begins
   a message if a header field is below it. The message before it is then cut short, so one that a
   sender forges this way always leaves a sign. It's only a quotation after nothing but `>` and spaces,

@@ -51,7 +51,12 @@ fn add_messages(edit audit: Audit, stored: [u8]) {
   claim audit.message_count
     == old audit.message_count + 1 + separators.offsets(stored, stored.size).size
 
-  for piece in separators.split(stored) { audit.add(read_piece(piece, audit.next_position())) }
+  pieces = separators.split(stored)
+  for at, piece in pieces {
+    // A byte order mark before the next separator is no part of this message.
+    own = if at + 1 < pieces.size { separators.without_last_marks(piece) } else { piece }
+    audit.add(read_piece(own, audit.next_position()))
+  }
 }
 
 // Reads a separator line and the message below it.

@@ -1,6 +1,6 @@
 // Finds the separator lines that extra/mbox takes for body text, such as "From MAILER-DAEMON" or
-// "From root" with no date, or one that an interrupted write left in the middle of a line. Each
-// would hide its message inside the one before.
+// "From root" with no date, one after a byte order mark, or one that an interrupted write left in
+// the middle of a line. Each would hide its message inside the one before.
 import zone
 import extra/mbox
 
@@ -36,7 +36,24 @@ fn begins_message(stored: [u8], at: Size) -> Bool {
   require 0 < at <= stored.size
 
   if stored[at - 1] == '\n' { return begins_with_separator(stored[at..]) }
+
+  // extra/mbox sees no separator after a mark, not even one of the kinds that it knows.
+  if without_last_marks(stored[..at]).ends_with("\n") {
+    (line, _) = stored[at..].cut('\n')
+    return begins_with_separator(stored[at..]) or parse_line(line) is not none
+  }
+
   begins_with_full_separator(stored[at..]) and not is_quoting(stored[..at])
+}
+
+const byte_order_mark = "\u{feff}"
+
+// Each export that was joined to a mailbox may begin with a mark, and an empty one has nothing
+// else.
+pub fn without_last_marks(bytes: [u8]) -> [u8] {
+  var rest = bytes
+  while rest.strip_suffix(byte_order_mark) is some(shorter) { rest = shorter }
+  rest
 }
 
 // No export quotes a "From " in the middle of a line, so there it takes a sender, a date in the
@@ -81,9 +98,13 @@ pub fn time_on(line: [u8]) -> Moment? {
 }
 
 // extra/mbox refuses a file that begins with such a line, so this makes its sender a dash, which it
-// knows. It also drops a byte order mark and blank lines from before that line.
+// knows. It also drops byte order marks and blank lines from before that line.
 pub fn with_known_first_line(opening: [u8]) -> List<u8> {
-  rest = (opening.strip_prefix("\u{feff}") else opening).trim_start_chars(line_endings)
+  var rest = opening.trim_start_chars(line_endings)
+  while rest.strip_prefix(byte_order_mark) is some(after) {
+    rest = after.trim_start_chars(line_endings)
+  }
+
   (line, _) = rest.cut('\n')
   if not begins_with_separator(rest) or parse_line(line) is not none { return rest }
 
