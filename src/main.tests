@@ -257,6 +257,29 @@ test "copies that differ only in an invalid byte are told apart" with scenarios 
   expect_report(contents, report)
 }
 
+test "copies that differ only in a control character are printed differently" with scenarios {
+  contents = copy_at(5, "{trace_header}\nShelter open.\n15\u{7} beds")
+    + copy_at(6, "{trace_header}\nShelter open.\n15\u{1a} beds")
+  report = """
+    Bulletin 42 from W1AW: 2 copies
+      Earliest arrival: 2027-01-05T14:05:00Z (message 1)
+      Paths:
+        confirmed    K1ABC*,N2XYZ* (messages 1, 2)
+      No text has more copies than every other.
+      Differing text (message 1):
+        | Shelter open.
+        | 15\u{fffd} beds
+        As sent: 15\\x07 beds
+      Differing text (message 2):
+        | Shelter open.
+        | 15\u{fffd} beds
+        As sent: 15\\x1A beds
+
+    2 messages: 2 copies of 1 bulletin, 0 unreadable
+    """
+  expect_report(contents, report)
+}
+
 test "the report matches a plain model" (
   opening: model.Opening,
   mails: List<model.Sent?>,
