@@ -21,6 +21,8 @@ pub table Body | sent: Str     | shown: Str {
   empty        | ""            | " empty"
   noisy        | "a=E9"        | "\n    | a\u{fffd}\n    As sent: a\\xE9"
   noisier      | "a=E8"        | "\n    | a\u{fffd}\n    As sent: a\\xE8"
+  bell         | "a=07"        | "\n    | a\u{fffd}\n    As sent: a\\x07"
+  end_of_file  | "a=1A"        | "\n    | a\u{fffd}\n    As sent: a\\x1A"
 }
 
 // What a file may have before its first message.

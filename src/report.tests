@@ -158,3 +158,53 @@ test "an attached message with a malformed header still makes its copy unreadabl
   rest = multipart("mixed", ["\nHi", "Content-Type: message/rfc822\n\n{each("15 beds", " \n")}"])
   expect report_on(rest).ends_with("1 unreadable\n")
 }
+
+fn text_part(charset: Str, quoted_printable: Str) -> Text {
+  "Content-Type: text/plain; charset={charset}\nContent-Transfer-Encoding: quoted-printable\n\n"
+    + quoted_printable
+}
+
+test "no two characters print alike, or reach the terminal as a command, even beside noise" {
+  noise = each("", "=FF", "\n=FF")
+  codes = List.filled_by(0x100, at => at)
+    + List.filled_by(0x70, at => 0x2000 + at)
+    + [0x61c, 0xfeff, 0xfffd]
+  var reports = Set<Text>()
+  for code in codes {
+    if code == '\r' { continue }  // It's a line ending, like LF.
+    character = "{Char.of(u32(code)) else panic("none is a surrogate")}"
+    quoted = character.bytes.map(byte => "={byte.hex(2).upper_ascii()}").join("")
+    report = report_on(text_part("utf-8", "15{quoted}beds{noise}"))
+    expect report.char_list().all(c => c is '\n' | '\t' or not c.is_unsafe_to_print())
+    expect reports.add(report)
+  }
+}
+
+// `sent` is in quoted-printable, and `spelled` is empty if the line isn't shown again.
+table TextLine | sent: Str           | spelled: Str {
+  clean        | "a=09b=C3=A9"       | ""
+  bell         | "a=07"              | "a\\x07"
+  reversing    | "=C3=A9=E2=80=AE\\" | "\\xC3\\xA9\\xE2\\x80\\xAE\\x5C"
+  noisy        | "a=E9"              | "a\\xE9"
+  noisy_bell   | "a=07=E9"           | "a\\x07\\xE9"
+  stand_in     | "b=EF=BF=BD"        | ""
+}
+
+test "each line with noise or a control character is spelled out once, in order" (
+  texts: List<List<TextLine>>,
+) {
+  sent = texts.map(lines => text_part("utf-8", lines.map(line => line.sent).join("\n")))
+  report = report_on(multipart("mixed", sent.map(part => part[..])))
+  expect lines_after("    As sent: ", report)
+    == texts.flat_map(lines => lines).map(line => copy line.spelled).filter(line => line != "")
+}
+
+test "in another charset, a control character's line is spelled out in UTF-8, and noise as sent" {
+  (charset, sent, spelled) = each(
+    ("iso-8859-1", "=E9=07", "\\xC3\\xA9\\x07"),
+    ("utf-16le", "a=00=07=00", "a\\x07"),
+    ("iso-8859-7", "=E1=07\n=FF", "\\xCE\\xB1\\x07 \\xE1\\x07 \\xFF"),
+  )
+  report = report_on(multipart("mixed", [text_part(charset, sent)]))
+  expect lines_after("    As sent: ", report).join(" ") == spelled
+}
