@@ -91,4 +91,6 @@
 - `Content-Length` is ignored, since a sender could use it to hide the next message. So in an export
   that doesn't quote `From ` lines (mutt, Dovecot), a body line such as `From 14:00 on 7 Jan 2027`, or
   `From W1AW` above `To: All`, ends its message early, and the rest is read as another message.
-- Control characters in mail, other than tabs, are shown as `�`.
+- Control characters in mail, other than tabs, are shown as `�`, and so are line separators and marks
+  that change the direction of text. Each line of text that has one is shown again after `As sent:`,
+  as its UTF-8 bytes. In a noisy part whose charset isn't UTF-8, it may also be shown as it was sent.

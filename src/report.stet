@@ -5,6 +5,7 @@ import ./bulletin { BulletinCopy, in_mailbox_order }
 import ./record
 import ./relay { RelayPath }
 import ./texts { Version }
+import ./wording { Wording }
 
 pub fn write<E>(audit: Audit, add: fn([u8]) fails E) {
   for _, copies in audit.bulletins { add("{record_text(copies)}\n") }
@@ -90,17 +91,31 @@ fn version_text(label: Str, version: Version) -> Text {
     block.add(if line.is_empty() { "    |\n" } else { "    | {printable(line)}\n" })
   }
 
-  block + noise_text(version.wording.as_sent)
-}
-
-// Spells out the bytes of the noisy lines, since two texts may differ in nothing else.
-fn noise_text(as_sent: [u8]) -> Text {
-  var lines = ""
-  for line in as_sent.split('\n') {
-    if line.utf8() is none { lines.add("    As sent: {line.map(escaped).join("")}\n") }
+  for line in unclear_lines(version.wording) {
+    block.add("    As sent: {line.map(escaped).join("")}\n")
   }
 
-  lines
+  block
+}
+
+// The bytes of each line that has noise or a control character. Those are all shown as U+FFFD, and
+// two texts may differ in nothing else.
+fn unclear_lines(wording: Wording) -> List<[u8]> {
+  noisy = wording.as_sent.split('\n').filter(line => line.utf8() is none)
+  as_shown = noisy.map(line => line.utf8_lossy())
+
+  // A noisy line takes the place of its own line of the text, so that one with both is listed once.
+  var lines = List<[u8]>(), next = 0
+  for line in wording.text.split('\n') {
+    if next < noisy.size and as_shown[next].trim_prefix("\u{feff}") == line {
+      lines.push(noisy[next])
+      next += 1
+    } else if line.chars.any(c => c != '\t' and c.is_unsafe_to_print()) {
+      lines.push(line.bytes)
+    }
+  }
+
+  lines + noisy[next..]
 }
 
 fn escaped(byte: u8) -> Text {
