@@ -4,13 +4,10 @@ import ./parts
 import ./received
 import ./relay { Damage, Evidence, Hop, RelayPath }
 
-pub fn evidence_in(root: Part) -> Evidence {
+pub fn evidence_in(headers: Headers, logs: [Part]) -> Evidence {
   var evidence = Evidence {}
-  note(edit evidence, :trace, trace_hops(root.headers))
-  for part in root.attachments() {
-    if is_hop_log(part) { note(edit evidence, :hop_log, logged_hops(part)) }
-  }
-
+  note(edit evidence, :trace, trace_hops(headers))
+  for log in logs { note(edit evidence, :hop_log, logged_hops(log)) }
   evidence
 }
 
@@ -52,8 +49,8 @@ pub fn is_hop_log(part: Part) -> Bool {
   if part.headers.content_type() == "text/x-hop-log" { return true }
 
   // `file_name` drops any folders, but gives nothing for a name with a control character.
-  name = part.headers.file_name() else parts.spelled_name(part) else return false
-  lower = name.lower_ascii()
+  spelled = parts.spelled_name(part) else return false
+  lower = (part.headers.file_name() else spelled).lower_ascii()
   var previous: [u8] = []
   for run in lower.bytes.split_where(byte => not byte.is_letter()) {
     if run == "hops" or run == "hoplog" or (previous == "hop" and run == "log") { return true }

@@ -1,8 +1,9 @@
+import ./contents
 import ./samples { file, path_of }
 
 fn evidence_of(message: Str) -> Evidence {
   (root, _) = mime.parse(message, mime.Limits {})
-  evidence_in(root)
+  contents.read(root).evidence
 }
 
 test "a trace lists hops, and stars the used ones" {

@@ -1,5 +1,6 @@
 import time
 import ./samples { Transfer, encoded, multipart }
+import ./wording { Wording }
 
 const id_header = "X-Bulletin-Number: 42\nX-Origin-Station: W1AW\n"
 
