@@ -118,8 +118,26 @@ pub fn unread_parts(copies: [BulletinCopy]) -> Map<Text, List<Int>> {
   }
 
   var names = Map<Text, List<Int>>()
-  for found in copies {
-    for name in found.unread {
+  for done, found in copies {
+    invariant every name: Text {
+      (names.get(name) else []) == positions_leaving(copies[..done], name)
+    }
+
+    invariant every _, positions in names { positions.size > 0 }
+
+    prove every name: Text {
+      positions_leaving(copies[..done], name).last() != found.position
+    }
+
+    for at, name in found.unread {
+      invariant every other: Text {
+        (names.get(other) else [])
+          == positions_leaving(copies[..done], other)
+            + if found.unread[..at].has(other) { [found.position] } else { [] }
+      }
+
+      invariant every _, positions in names { positions.size > 0 }
+
       edit positions = names.get_or_insert(name, [])
       if positions.last() != found.position { positions.push(found.position) }
     }
