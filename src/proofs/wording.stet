@@ -1,10 +1,6 @@
 // Why each step of `normalized` changes only white space.
 part of wording
 
-proof fn ink_of_both(first: [u8], second: [u8]) {
-  claim ink(first + second) == ink(first) + ink(second)
-}
-
 proof fn replacing_keeps_ink(text: [u8], part: [u8], by: [u8]) {
   require ink(part) == ink(by), part.size > 0
   claim ink(text.replace(part, by)) == ink(text)
@@ -37,6 +33,5 @@ proof fn joining_keeps_ink(lines: [[u8]], others: [[u8]]) {
   if lines.size > 1 {
     last = lines.size - 1
     joining_keeps_ink(lines[..last], others[..last])
-    ink_of_both(others[..last].join("\n") + "\n", others[last])
   }
 }
