@@ -47,3 +47,23 @@ code=0
 "$PROGRAM" interrupted.mbox > out || code=$?
 test "$code" = 1
 test "$(tail -n 1 out)" = '100,001 messages: 0 copies of 0 bulletins, 100001 unreadable'
+
+# Many exports with byte order marks are joined. Each copy has a control character and a file of its
+# own, and the last has as many files as a message may, and many lines with noise.
+awk 'function head() {
+  printf "\357\273\277From gw Tue Jan  5 15:00:00 2027\nSubject: Bulletin 1 de W1AW\n"
+  printf "Content-Type: multipart/mixed; boundary=b\n\n--b\nContent-Type: text/plain; charset=utf-8\n\n"
+}
+function file(name) { printf "--b\nContent-Type: application/pdf; name=%s.pdf\n\nPDF\n", name }
+BEGIN {
+  for (i = 1; i <= 100000; i++) { head(); printf "%d\007\n", i; file(i); print "--b--" }
+  head()
+  for (i = 1; i <= 100000; i++) printf "%d\351\n%d\007\n", i, i
+  for (i = 1; i <= 9998; i++) file("last" i)
+  print "--b--"
+}' > joined.mbox
+
+"$PROGRAM" joined.mbox > out
+test "$(tail -n 1 out)" = '100,001 messages: 100,001 copies of 1 bulletin, 0 unreadable'
+test "$(grep -c '^    As sent: ' out)" = 300000
+test "$(grep -c '^  Not read: ' out)" = 109998
