@@ -19,8 +19,8 @@ pub fn read(root: Part) -> Contents {
   body = tree.body_parts("text/plain")
   body_starts = Set.of(body.map(part => part.start))
   beside_body = tree.attachments().filter(part => not body_starts.has(part.start))
-  texts =
-    (body + beside_body.filter(part => is_text(part))).filter(part => not hops.is_hop_log(part))
+  var texts = body + beside_body.filter(part => is_text(part))
+  texts.retain(part => not hops.is_hop_log(part))
 
   // A file of its own is no version of the body, even if it was pruned as one.
   var seen = Set.of(texts.map(part => part.start) + hop_logs.map(part => part.start))
