@@ -1,24 +1,10 @@
 # Notes
 
 ## Open questions
-- **What do the real gateways write?** SPEC.md names no header, no hop-log layout and no mark for a
-  used hop, and came with no sample. The formats in README.md are our own choice. Try them on a real
-  export before relying on the report.
-- **Does every used hop carry its own mark?** We assume so. Many packet monitors star only the last
-  used hop, so that `K1ABC,N2XYZ*` means that both were used. Read that way, no path could ever be
-  void, so here that path is void.
-- **Which is right when a copy's trace and its hop log disagree?** We don't choose. Both paths are
-  listed, and that copy confirms neither.
-- **Which copies "differ from the rest" in a tie?** If no text has more copies than every other, all
-  the copies are listed as differing, so that a garbled text is never picked by chance.
-- **Is an unquoted `From W1AW` above `To: All` a new message, or a bulletin's text?** It could be
-  either, if the export doesn't quote `From ` lines. We take it for a message, since a text that's cut
-  short usually leaves an unreadable message in the report, and a swallowed copy leaves no sign.
-- **Are the dates on the export's `From ` lines in UTC?** We assume so, but some mail programs write
-  local time. A copy with no usable `Received` date is then hours off, and may wrongly be named as the
-  earliest. The alternative is to give it no arrival.
-- **Do stations have names of several words, such as `Shelter 1`?** In a subject we can't tell where
-  one ends, so its message is unreadable. The alternative is to take all that comes before the colon.
+- **Is a plain version that's only a no-break space blank?** We take it for text, so the HTML beside
+  it isn't compared, and two copies that differ only there are listed under one text.
+- **Should a malformed attached message be named as not read?** Its whole copy is unreadable, as with
+  any malformed MIME. That goes even for one that's only a line of spaces, unless it's encoded.
 
 ## Rules that must always hold
 1. A path that lists a used hop after an unused one is void, and is never a confirmed route.
@@ -35,6 +21,11 @@
    is read as a hop log, or is named as not read.
 
 ## Other rules
+- The formats in README.md are our own choice, and they stand.
+- Each used hop needs its own star. So `K1ABC,N2XYZ*` is void, though many packet monitors write that
+  to mean that both were used.
+- A trace and a hop log that disagree are both listed, and their copy confirms neither.
+- If no text has more copies than every other, all the texts are listed as differing.
 - Records, paths and differing texts are in the order that the mailbox first has them. A record
   spells its number and station as its first copy does.
 - Case folding is Unicode's, and nothing else is evened out: `042` isn't `42`, and `W1AW-0` isn't
@@ -43,12 +34,13 @@
   `Fwd:` subjects name no bulletin, and attached messages aren't searched.
 - A subject's station is a call sign, which has a digit after a letter, or else one word that's last
   or right before a colon, as in `Bulletin 7 de EOC: Flood`. So `Bulletin 7 from Shelter 1` names no
-  bulletin. Punctuation around the number or the station isn't part of it.
+  bulletin: a station of several words needs its `X-Origin-Station` header. Punctuation around the
+  number or the station isn't part of it.
 - A message is unreadable if it lacks a number or a station, gives two different ones in its headers,
   has a garbled one, or has text whose transfer encoding is damaged or unknown.
 - It's also unreadable if its MIME is malformed or cut short, or has over 1 MiB of header, 10,000
   parts or 100 levels, since the missing piece might have voided its path. That includes a malformed
-  header in an attached message, even a line of nothing but spaces at its top.
+  header in an attached message.
 - A message is cut short, and so unreadable, if no blank line follows its header or its last line has
   no ending. That includes the last message of a file that doesn't end with a line ending.
 - A damaged trace or hop log gives no path, but its copy still counts for arrival and text. One that
@@ -82,6 +74,7 @@
   just an address or `MAILER-DAEMON`, is empty or begins with a lone dash. Any other does if the lines
   right below it are header fields, and one is `Return-Path`, `Received`, `Message-ID`, `Date`, `From`,
   `To`, `Subject`, `Content-Type` or one of the three `X-` headers in README.md. Otherwise it's text.
+  So an unquoted `From W1AW` above `To: All` begins a message.
 - Where a line is byte order marks and then a separator, as when exports are joined, the mailbox is
   read as if they weren't there. Before any other line below the first separator, a mark is text.
 - In the middle of a line, as after an interrupted write, `From SENDER Tue Jan  5 15:00:00 2027` begins

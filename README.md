@@ -50,7 +50,8 @@ Any other part, such as a PDF, a logo or an attached message, isn't opened or co
 blank or another version of the body, it's named at the end of the record, to be opened by hand:
 `Not read: ics213.pdf (messages 1, 2)`.
 
-NOTES.md has the finer rules, and the open questions about these formats.
+These formats are our own choice, and haven't met a real export. Try them on one before you rely on
+the report. NOTES.md has the finer rules.
 
 ## What's proved, and what's tested
 
@@ -67,23 +68,28 @@ These are proved, for any messages once they've been parsed:
 - A text is the common one exactly when it has more copies than every other. Each other text is
   listed once, as differing, and the common one never is. Under each text are all the messages that
   have it, and no other.
+- A bulletin's unread parts have exactly the names that its copies gave, each once. Beside each are all
+  the messages that have it, once each and in order, and no other. Finding those parts is only tested.
 
 Two steps that come before those are proved too:
 
 - **Splitting.** extra/mbox splits the mailbox first, and misses some separators, such as
-  `From MAILER-DAEMON` with no date, or one in the middle of a line. Each of its messages is cut again
-  wherever our test finds one, and nowhere else. No byte is lost in that cutting, and each cut adds
-  one message to the count. That test itself, the first split, the file's first line, noticing that a
-  message is cut short and undoing `>From ` are only tested.
+  `From MAILER-DAEMON` with no date, or one after a byte order mark or in the middle of a line. Each of
+  its messages is cut again wherever our test finds one, and nowhere else. No byte is lost in that
+  cutting, and each cut adds one message to the count. That test itself, the first split, the file's
+  first line, dropping the marks, noticing that a message is cut short and undoing `>From ` are only
+  tested.
 - **Evening out a text** and joining its parts change nothing but white space. A part in which
   decoding left a `�` keeps the bytes that were sent as well, again apart from white space. Which
   white space counts, which parts make up the text, and decoding them are only tested.
 
 The rest is only tested: reading ids, hops and times from a message, printing the report, and the
 exit code. The whole report and the exit code are compared with a plain model on generated
-mailboxes, which have six texts, up to three hop logs in a message, damaged traces and hop logs, and
-separator lines with no date. Sample messages are also cut at every byte, with and without another
-message after them. The proofs cover the calls that return, and don't rule out a crash.
+mailboxes, which have eight texts, up to three hop logs and three other files in a message, damaged
+traces and hop logs, and separator lines with no date or with a byte order mark. Each part of a
+generated MIME tree is looked for in the report, and blank parts are sent in every transfer encoding.
+Sample messages are also cut at every byte, with and without another message after them. The proofs
+cover the calls that return, and don't rule out a crash.
 
 ## Limits
 
@@ -95,8 +101,13 @@ The report and the exit code give no sign of these:
   has a shorter text, and lacks the rest of any hop log that was in that body.
 - Only one version of a body is compared, so copies whose plain versions match have the same text,
   whatever their HTML says. Anything before a multipart's first part or after its last is ignored.
-- A hop log under another name, such as `route.txt`, or a radio hop whose header says neither
-  `with AX25` nor `via AX25`, isn't seen. The copy's path is confirmed without it.
+- A radio hop whose header says neither `with AX25` nor `via AX25` isn't seen. The copy's path is
+  confirmed without it.
+- The date on a `From ` line is taken as UTC unless it has a zone. If an export writes local time
+  there, a copy with no usable `Received` date is hours off, and may wrongly be named as the earliest.
 
-Every copy's text is kept in memory. A 590 MB mailbox of 500,000 messages took about 7 seconds and
-760 MB.
+A hop log under another name, such as `route.txt`, is compared as text or named as not read, and the
+copy's path is confirmed without it.
+
+Every copy's text is kept in memory. A 590 MB mailbox of 500,000 messages took about 5 seconds and
+830 MB.
