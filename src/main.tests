@@ -280,6 +280,27 @@ test "copies that differ only in a control character are printed differently" wi
   expect_report(contents, report)
 }
 
+test "a station of several words needs its header" with scenarios {
+  subject = "Bulletin 7 from Shelter 1: Flood"
+  rest = "{trace_header}\nShelter open."
+  contents =
+    mail(subject, rest) + mail(subject, "X-Bulletin-Number: 7\nX-Origin-Station: Shelter 1\n{rest}")
+  report = """
+    Bulletin 7 from Shelter 1: 1 copy
+      Earliest arrival: 2027-01-05T15:00:00Z (message 2)
+      Paths:
+        confirmed    K1ABC*,N2XYZ* (message 2)
+      Text (message 2):
+        | Shelter open.
+
+    Unreadable messages:
+      message 1 "{subject}": it doesn't give both a bulletin number and an originating station
+
+    2 messages: 1 copy of 1 bulletin, 1 unreadable
+    """
+  expect_report(contents, report, exit_code: 1)
+}
+
 test "the report matches a plain model" (
   opening: model.Opening,
   mails: List<model.Sent?>,
