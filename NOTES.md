@@ -1,10 +1,9 @@
 # Notes
 
 ## Open questions
-- **Is a plain version that's only a no-break space blank?** We take it for text, so the HTML beside
-  it isn't compared, and two copies that differ only there are listed under one text.
-- **Should a malformed attached message be named as not read?** Its whole copy is unreadable, as with
-  any malformed MIME. That goes even for one that's only a line of spaces, unless it's encoded.
+- **Should a plain version that's only a block count as blank?** We take it for text, since `--bbs`
+  doesn't change which parts are compared. So its copy's text is empty, and the HTML beside it isn't
+  compared, though it would have been if no board had added the block.
 
 ## Rules that must always hold
 1. A path that lists a used hop after an unused one is void, and is never a confirmed route.
@@ -19,6 +18,9 @@
 7. A blank part is blank in every transfer encoding.
 8. Each part of a readable copy that isn't blank is compared as text, is another version of the body,
    is read as a hop log, or is named as not read.
+9. With `--bbs`, a readable block never makes two texts differ, and leaving it out never hides any
+   other difference.
+10. `--bbs` never changes which record a message lands in, whether it's unreadable, or any arrival.
 
 ## Other rules
 - The formats in README.md are our own choice, and they stand.
@@ -39,8 +41,8 @@
 - A message is unreadable if it lacks a number or a station, gives two different ones in its headers,
   has a garbled one, or has text whose transfer encoding is damaged or unknown.
 - It's also unreadable if its MIME is malformed or cut short, or has over 1 MiB of header, 10,000
-  parts or 100 levels, since the missing piece might have voided its path. That includes a malformed
-  header in an attached message.
+  parts or 100 levels, since the missing piece might have voided its path. A malformed attached
+  message makes its copy unreadable too, even if it's only an unencoded line of spaces.
 - A message is cut short, and so unreadable, if no blank line follows its header or its last line has
   no ending. That includes the last message of a file that doesn't end with a line ending.
 - A damaged trace or hop log gives no path, but its copy still counts for arrival and text. One that
@@ -62,7 +64,8 @@
   with `�` in it is also compared by the bytes that were sent, and each of its lines that isn't UTF-8
   is shown again after `As sent:`, with bytes such as `\xE9` spelled out.
 - A part is blank if it has only ASCII white space: as it stands, once its transfer encoding is
-  undone, or in its charset. A no-break space isn't blank, and nor is damaged base64.
+  undone, or in its charset. Damaged base64 isn't blank. A no-break space is text, so the HTML beside
+  a plain version that has only that isn't compared.
 - Of several versions of a body, only the plain one is compared, unless it's blank. HTML and other
   marked-up text is compared and shown as its source.
 - A record ends with a `Not read:` line for each distinct name of a part that isn't read, in the
@@ -87,3 +90,30 @@
 - Control characters in mail, other than tabs, are shown as `�`, and so are line separators and marks
   that change the direction of text. Each line of text that has one is shown again after `As sent:`,
   as its UTF-8 bytes. In a noisy part whose charset isn't UTF-8, it may also be shown as it was sent.
+
+## Rules for `--bbs`
+- A part that's compared as text has a block if, once decoded, its first line that isn't blank begins
+  with `R:` and a digit. The block ends at the next blank line, or the part's end. Lines end in LF,
+  CR LF or CR, and a blank one has only ASCII white space.
+- A file that's uuencoded in a body is a part of its own. It ends a block right above it, and what's
+  below it is only text.
+- A routing line is `R:`, six digits, `/`, four digits, perhaps `Z` or `z`, spaces or tabs, and then
+  `@:ADDRESS` or `DIGITS@ADDRESS`. The address ends at a space, a tab or the line's end, and the rest
+  is a remark. Its call is what's before any dot, under the rules for a hop's call.
+- Each block is one more path of its copy, after its trace and hop logs, in the order that the message
+  has them. It's read from the bottom up, and every hop is used. Its bottom call is no hop if it's the
+  bulletin's own station after case folding. A block with no hops left gives no path, and isn't
+  damage. A block confirms, agrees and disagrees as a hop log does.
+- A part with a readable block has the text that it would have if it had been sent without the block
+  and the blank lines above it and the one below it. So noise in a remark isn't shown, and doesn't
+  sway the guess at a charset that the part doesn't name.
+- If any line of a block isn't a routing line, the block gives no path or leg and stays in the text,
+  its copy confirms nothing, and the exit code is 1. The same goes if its part is noisy and its charset
+  hides one of its line endings, as ISO-2022-JP and UTF-7 can, since a remark could then hide text.
+- A line's time is YYMMDD/HHMM in UTC, in 2000 to 2099. It's unknown if it lacks the `Z` or doesn't
+  exist, as `2400` doesn't, but the hop still counts.
+- A leg is two adjacent lines of a readable block that both have known times, the sender's included.
+  It counts even if its copy confirms nothing.
+- The slowest leg is the longest of any copy, even if that's 0 min. A tie goes to the first block in
+  the mailbox, and its first leg travelled. A leg that ends before it starts is never the slowest, and
+  its copy is named once after `Clock runs backward`. Neither line changes a standing or the exit code.
