@@ -81,10 +81,10 @@ fn logged_hops(log: Part) -> List<Hop>? {
   hops
 }
 
-const line_endings = ascii_set("\r\n")
+pub const line_endings = ascii_set("\r\n")
 
 // A hop may also be an alias, such as WIDE2-1, or a full address, such as W1GW.#CT.USA.
-fn hop(call: Str, is_used: Bool) -> Hop? {
+pub fn hop(call: Str, is_used: Bool) -> Hop? {
   is_call = call.bytes.any(byte => byte.is_letter() or byte.is_digit())
     and call.bytes.all(byte => byte.is_letter() or byte.is_digit() or "-/.#_".has(byte))
   if is_call { Hop { call: call.upper_ascii(), is_used } } else { none }

@@ -1,0 +1,75 @@
+// Reads the lines that packet bulletin boards add above a text, such as "R:270105/1455Z @:N2XYZ".
+import time
+import unicode
+import ./hops
+import ./relay { Hop }
+
+// What one board's line says. The time is none if it's unknown.
+pub data Stamp { call: Text, time: Moment? }
+
+// Returns the lines of the block at the top of `text`, and all that's below its closing blank line.
+pub fn find_block(text: Str) -> (List<Str>, Str)? {
+  var lines = List<Str>(), rest = text
+  while not rest.is_empty() {
+    (line, below) = first_line(rest)
+    rest = below
+    if not line.trim().is_empty() {
+      if lines.is_empty() and not begins_block(line) { return none }
+      lines.push(line)
+    } else if not lines.is_empty() {
+      break
+    }
+  }
+
+  if lines.is_empty() { none } else { (lines, rest) }
+}
+
+fn begins_block(line: Str) -> Bool { line.bytes is ['R', ':', '0'..='9', ..] }
+
+fn first_line(text: Str) -> (Str, Str) {
+  (line, below) = text.cut_in(hops.line_endings)
+  (line, text[line.size..].strip_prefix("\r\n") else below else "")
+}
+
+// The stamps are in order of travel, from the bottom line up. There are none if any line is
+// damaged.
+pub fn stamps_in(lines: [Str]) -> List<Stamp>? {
+  var stamps = List<Stamp>()
+  for line in reverse lines { stamps.push(try stamp_in(line)) }
+  stamps
+}
+
+fn stamp_in(line: Str) -> Stamp? {
+  (heading, some(rest)) = line.cut_in(spaces) else return none
+  (date, some(zoned)) = (try heading.strip_prefix("R:")).cut('/') else return none
+  clock = zoned.strip_suffix("Z") else zoned.strip_suffix("z") else zoned
+  if date.size != 6 or clock.size != 4 { return none }
+  time = moment_of(try date.parse_digits(10), try clock.parse_digits(10))
+
+  (board, _remark) = rest.trim_start_chars(spaces).cut_in(spaces)
+  (call, _) = (try address_in(board)).cut('.')
+  Stamp { call: (try hops.hop(call, true)).call, time: if clock == zoned { none } else { time } }
+}
+
+// Reads "@:ADDRESS" or "DIGITS@ADDRESS".
+fn address_in(word: Str) -> Str? {
+  (number, some(address)) = word.cut('@') else return none
+  if number.is_empty() { return address.strip_prefix(":") }
+  if number.bytes.all(byte => byte.is_digit()) { address } else { none }
+}
+
+// `date` is YYMMDD, and `clock` is HHMM.
+fn moment_of(date: Int, clock: Int) -> Moment? {
+  day = try time.Date.of(2000 + date / 10_000, date / 100 % 100, date % 100)
+  day.at(try time.TimeOfDay.of(clock / 100, clock % 100, 0))
+}
+
+const spaces = ascii_set(" \t")
+
+// A trace doesn't list the sender, so the bulletin's own station isn't the first hop here either.
+pub fn hops_of(stamps: [Stamp], station: Str) -> List<Hop> {
+  is_sender =
+    stamps.first() is some(first) and unicode.fold_full(first.call) == unicode.fold_full(station)
+  relays = if is_sender { stamps[1..] } else { stamps }
+  relays.map(stamp => Hop { call: stamp.call, is_used: true })
+}
