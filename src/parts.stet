@@ -1,5 +1,5 @@
 // What a MIME part is called, and whether there's anything in it.
-import extra/mime { Part }
+import extra/mime { Headers, Part }
 
 // The file's name as its sender spelled it, with any folders and control characters.
 pub fn spelled_name(part: Part) -> Text? {
@@ -22,6 +22,13 @@ pub fn is_file(part: Part) -> Bool {
 pub fn decoded(part: Part) -> List<u8>? {
   if part.body.trim().is_empty() { return List<u8>() }
   part.decoded_body_strict() catch _ { return none }
+}
+
+// What the part would say if its decoded body were `bytes`.
+pub fn text_of(part: Part, bytes: [u8]) -> Text {
+  content_type = part.headers.get("Content-Type") else []
+  headers = Headers.parse(concat(["Content-Type: ", content_type, "\n\n"]))
+  Part { ..part, headers, body: bytes, parts: [] }.text_lossy()
 }
 
 // Whether it's only white space. A damaged part isn't blank, since it might have held anything.
