@@ -55,7 +55,7 @@ pub fn Audit.add(edit self, take reading: Reading) {
   @message_count += 1
 }
 
-// Whether every message, trace and hop log could be read.
+// Whether every message, trace, hop log and block of routing lines could be read.
 pub fn Audit.is_complete(self) -> Bool {
   @unreadable.is_empty()
     and @bulletins.all((_, copies) => copies.all(found => found.evidence.damage.is_empty()))

@@ -1,15 +1,18 @@
 // Reads a message's parts. Each is compared as text, read as a hop log or named as not read, unless
 // it's blank or another version of the body.
 import extra/mime { Part }
+import ./blocks { Block }
 import ./bulletin { Reason }
 import ./hops
 import ./parts
 import ./relay { Evidence }
+import ./routing
 import ./wording { Wording }
 
 pub data Contents { evidence: Evidence, wording: Wording, unread: List<Text> }
 
-pub fn read(root: Part) -> Contents {
+// `station` is the bulletin's own, and `reads_blocks` is whether to look for routing lines.
+pub fn read(root: Part, station: Str, reads_blocks: Bool) -> Contents {
   attached = root.attachments()
   hop_logs = attached.filter(part => hops.is_hop_log(part))
 
@@ -31,23 +34,43 @@ pub fn read(root: Part) -> Contents {
     unread.push(parts.spelled_name(part) else part.headers.content_type())
   }
 
-  Contents {
-    evidence: hops.evidence_in(root.headers, hop_logs),
-    wording: wording_of(texts),
-    unread,
+  // A body comes in pieces if it has uuencoded files in it, and what's below one is only text.
+  file_ends = Set.of(beside_body.map(part => part.end))
+  (wording, found) = read_texts(texts, part => {
+    reads_blocks and not (body_starts.has(part.start) and file_ends.has(part.start))
+  })
+
+  var evidence = hops.evidence_in(root.headers, hop_logs)
+  for block in found {
+    match block {
+      :absent => {}
+      :damaged => hops.note(edit evidence, :routing_lines, none)
+      :readable(stamps) =>
+        hops.note(edit evidence, :routing_lines, routing.hops_of(stamps, station))
+    }
   }
+
+  Contents { evidence, wording, unread }
 }
 
-fn wording_of(texts: [Part]) -> Wording {
-  var wording = Wording { text: "" }
+// The blocks are in the order of the message, which may have a file before its body.
+fn read_texts(texts: [Part], may_have_block: fn(Part) -> Bool) -> (Wording, List<Block>) {
+  var wording = Wording { text: "" }, found = List<(Size, Block)>()
   for part in texts {
     bytes = parts.decoded(part) else fail Reason.undecodable
 
     // Radio noise that isn't valid in the charset just makes the text differ.
-    wording.append(Wording.of(part.text_lossy(), bytes))
+    if may_have_block(part) {
+      (block, rest) = blocks.take_off(part, bytes)
+      found.push((part.start, block))
+      wording.append(rest)
+    } else {
+      wording.append(Wording.of(part.text_lossy(), bytes))
+    }
   }
 
-  wording
+  found.sort_by(((start, _)) => start)
+  (wording, found.map(((_, block)) => block))
 }
 
 // Many gateways label every file application/octet-stream, and a uuencoded one has only its name.

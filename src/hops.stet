@@ -12,7 +12,7 @@ pub fn evidence_in(headers: Headers, logs: [Part]) -> Evidence {
 }
 
 // `hops` is none if the source is damaged. A source that lists no hops says nothing of the route.
-fn note(edit evidence: Evidence, source: Damage, take hops: List<Hop>?) {
+pub fn note(edit evidence: Evidence, source: Damage, take hops: List<Hop>?) {
   match take hops {
     some(listed) => if not listed.is_empty() { evidence.paths.push(RelayPath { hops: listed }) }
     none => evidence.damage.push_unique(source)

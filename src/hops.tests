@@ -3,7 +3,7 @@ import ./samples { file, path_of }
 
 fn evidence_of(message: Str) -> Evidence {
   (root, _) = mime.parse(message, mime.Limits {})
-  contents.read(root).evidence
+  contents.read(root, "W1AW", reads_blocks: false).evidence
 }
 
 test "a trace lists hops, and stars the used ones" {

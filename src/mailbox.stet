@@ -8,7 +8,7 @@ import ./message
 import ./separators
 
 // `source` returns the next piece of the file, or none at its end.
-pub fn read<E>(source: fn() -> List<u8>? fails E) -> Audit {
+pub fn read<E>(source: fn() -> List<u8>? fails E, reads_blocks: Bool = false) -> Audit {
   var reader = mbox.Reader.new()
 
   // One huge message mustn't end the audit of all the others.
@@ -35,7 +35,7 @@ pub fn read<E>(source: fn() -> List<u8>? fails E) -> Audit {
     piece
   }) is not none {
     end = reader.offset()
-    add_messages(edit audit, input[start - input_at..end - input_at].trim_start())
+    add_messages(edit audit, input[start - input_at..end - input_at].trim_start(), reads_blocks)
     start = end
   }
 
@@ -46,7 +46,7 @@ pub fn read<E>(source: fn() -> List<u8>? fails E) -> Audit {
 const opening_bytes = 64 << 10
 
 // `stored` is what the reader took for one message, from its separator line to the next.
-fn add_messages(edit audit: Audit, stored: [u8]) {
+fn add_messages(edit audit: Audit, stored: [u8], reads_blocks: Bool) {
   // Each separator that the reader missed adds a message.
   claim audit.message_count
     == old audit.message_count + 1 + separators.offsets(stored, stored.size).size
@@ -55,12 +55,12 @@ fn add_messages(edit audit: Audit, stored: [u8]) {
   for at, piece in pieces {
     // A byte order mark before the next separator is no part of this message.
     own = if at + 1 < pieces.size { separators.without_last_marks(piece) } else { piece }
-    audit.add(read_piece(own, audit.next_position()))
+    audit.add(read_piece(own, audit.next_position(), reads_blocks))
   }
 }
 
 // Reads a separator line and the message below it.
-fn read_piece(piece: [u8], position: Int) -> Reading {
+fn read_piece(piece: [u8], position: Int, reads_blocks: Bool) -> Reading {
   claim result.position() == position
 
   (separator, below) = piece.cut('\n')
@@ -69,9 +69,9 @@ fn read_piece(piece: [u8], position: Int) -> Reading {
   if not is_whole(piece) {
     message.unreadable(mime.Headers.parse(mail), :cut_short, position)
   } else if mail.contains(">From ") {
-    message.read(unquoted(mail), time, position)
+    message.read(unquoted(mail), time, position, reads_blocks)
   } else {
-    message.read(mail, time, position)  // Most messages need no copy.
+    message.read(mail, time, position, reads_blocks)  // Most messages need no copy.
   }
 }
 

@@ -1,4 +1,4 @@
-// bulletin-audit MAILBOX
+// bulletin-audit [--bbs] MAILBOX
 //
 // Reads an mbox export of relayed radio bulletins, and prints one merged record for each bulletin.
 import cli
@@ -11,6 +11,7 @@ import ./report
 // Exits with 1 if part of the mail was unreadable, and with 2 if the mailbox itself was.
 data Options {
   mailbox: cli.FileOrDash,  // the mbox file, or - for standard input
+  bbs: Bool,                // read the R: lines that packet bulletin boards add above a text
 }
 
 Options is cli.Cli { mailbox as "MAILBOX" }
@@ -23,7 +24,7 @@ fn main() -> u8 {
   options = cli.read<Options>("bulletin-audit") catch e { return cli.report(e) }
   audit = {
     var input = io.reader_or_stdin(options.mailbox.path())
-    mailbox.read(() => input.next())
+    mailbox.read(() => input.next(), reads_blocks: options.bbs)
   } catch e {
     return report_error(2, "{e}")
   }

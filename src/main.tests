@@ -11,9 +11,9 @@ fn with_mailbox(contents: Str, scene: fn()) {
   scenarios.run(main, autostart: false, files: [("net.mbox", contents)], scene)
 }
 
-fn expect_report(contents: Str, report: Str, exit_code: Int = 0) {
+fn expect_report(contents: Str, report: Str, exit_code: Int = 0, args: Str = "net.mbox") {
   with_mailbox(contents, () => {
-    expect run_command("net.mbox") == CommandResult { stdout: "{report}\n", exit_code }
+    expect run_command(args) == CommandResult { stdout: "{report}\n", exit_code }
   })
 }
 
@@ -401,5 +401,130 @@ test "a reader that goes away ends the tool with 141" with scenarios {
     process = start_command("net.mbox")
     process.close_output()
     expect process.wait_for_exit(1m) == 141
+  })
+}
+
+// A copy of bulletin 42 that's stored at `clock`. `rest` begins with more of its header.
+fn stored_at(clock: Str, rest: Str) -> Text {
+  "From gw@example.org Tue Jan  5 {clock}:00 2027\nSubject: Bulletin 42 de W1AW\n{rest}\n\n"
+}
+
+const with_bbs = "--bbs net.mbox"
+
+const two_boards =
+  "R:270105/1455Z @:N2XYZ.#NY.USA.NOAM #:123 [Albany]\nR:270105/1410Z 4471@K1ABC.#CT.USA.NOAM\n"
+
+test "without --bbs, routing lines are text" with scenarios {
+  contents = stored_at("15:00", "\n{two_boards}\nShelter open.")
+    + stored_at("14:20", "X-Gateway-Trace: KB1DEF*\n\nR:12 cots\n\nShelter open.")
+  report = """
+    Bulletin 42 from W1AW: 2 copies
+      Earliest arrival: 2027-01-05T14:20:00Z (message 2)
+      Paths:
+        confirmed    KB1DEF* (message 2)
+      No path: message 1
+      No text has more copies than every other.
+      Differing text (message 1):
+        | R:270105/1455Z @:N2XYZ.#NY.USA.NOAM #:123 [Albany]
+        | R:270105/1410Z 4471@K1ABC.#CT.USA.NOAM
+        |
+        | Shelter open.
+      Differing text (message 2):
+        | R:12 cots
+        |
+        | Shelter open.
+
+    2 messages: 2 copies of 1 bulletin, 0 unreadable
+    """
+  expect_report(contents, report)
+}
+
+test "a damaged block stays in the text, and its copy confirms nothing" with scenarios {
+  damaged = "R:270105/1455Z @:N2XYZ\nR:270105/1410Z @:K1ABC\nR;270105/1400Z @:W1AW\n"
+  contents = stored_at("15:00", "\nR:270105/1430Z @:W3QRS\n\nShelter open.")
+    + stored_at("15:01", "{trace_header}\n{damaged}\nShelter open.")
+    + stored_at("15:02", "\nR:270105/1430Z @:KB1DEF\nShelter open.")
+    + stored_at("15:03", "X-Gateway-Trace: W3QRS*\n\nShelter open.")
+  report = """
+    Bulletin 42 from W1AW: 4 copies
+      Earliest arrival: 2027-01-05T15:00:00Z (message 1)
+      Paths:
+        confirmed    W3QRS* (messages 1, 4)
+        unconfirmed  K1ABC*,N2XYZ* (message 2)
+      No path: message 3
+      Unreadable routing lines: messages 2, 3
+      Text (messages 1, 4):
+        | Shelter open.
+      Differing text (message 2):
+        | R:270105/1455Z @:N2XYZ
+        | R:270105/1410Z @:K1ABC
+        | R;270105/1400Z @:W1AW
+        |
+        | Shelter open.
+      Differing text (message 3):
+        | R:270105/1430Z @:KB1DEF
+        | Shelter open.
+
+    4 messages: 4 copies of 1 bulletin, 0 unreadable
+    """
+  expect_report(contents, report, exit_code: 1, args: with_bbs)
+}
+
+test "a block is found in any text once it's decoded, and only at its top" with scenarios {
+  quoted = "Content-Type: text/plain; charset=utf-8\nContent-Transfer-Encoding: quoted-printable\n"
+  base64 = "DQpSOjI3MDEwNS8xNDMwWgk3QFZFMkFCQw0KIA0KDQpTaGVsdGVyIG9wZW4uDQo="
+  line = "R:270105/1430Z @:W3QRS"
+  attached = file("text/plain", "bulletin.txt", "{line}\n\nShelter open.\n")
+  noisy = "R:270105/1430Z @:VE2ABC.#MTL.QC.CAN.NOAM [Montr=E9al]"
+  contents = stored_at("15:00", "{quoted}\n{noisy}\n\nShelter open.")
+    + stored_at("15:01", "Content-Transfer-Encoding: base64\n\n{base64}")
+    + stored_at("15:02", multipart("mixed", ["\n", attached]))
+    + stored_at("15:03", "\n{line}\n\nShelter open.\n\nR:270105/1400Z @:K1ABC")
+    + stored_at("15:04", "\n{line}")
+    + stored_at("15:05", "{quoted}\nR:270105/1430Z @:VE2ABC [Montr=E9al]\n\nShelter op=E8n.")
+  report = """
+    Bulletin 42 from W1AW: 6 copies
+      Earliest arrival: 2027-01-05T15:00:00Z (message 1)
+      Paths:
+        confirmed    VE2ABC* (messages 1, 2, 6)
+        confirmed    W3QRS* (messages 3, 4, 5)
+      Text (messages 1, 2, 3):
+        | Shelter open.
+      Differing text (message 4):
+        | Shelter open.
+        |
+        | R:270105/1400Z @:K1ABC
+      Differing text (message 5): empty
+      Differing text (message 6):
+        | Shelter op\u{fffd}n.
+        As sent: Shelter op\\xE8n.
+
+    6 messages: 6 copies of 1 bulletin, 0 unreadable
+    """
+  expect_report(contents, report, args: with_bbs)
+}
+
+test "the sender's own line is no hop, if it's at the bottom" with scenarios {
+  round_trip = "R:270105/1420 @:W1AW\nR:270105/1410 @:K1ABC\nR:270105/1400 @:W1AW\n"
+  first = stored_at("15:00", "\nR:270105/1400Z @:W1aw.CT.USA.NOAM\n\nShelter open.")
+  contents = first.replace("de W1AW", "de w1aw")
+    + stored_at("15:01", "\nR:270105/1400Z @:W1AW-0\n\nShelter open.")
+    + stored_at("15:02", "\n{round_trip}\nShelter open.")
+    + stored_at("15:03", "X-Gateway-Trace: KB1DEF*\n\nR:270105/1400Z @:W1AW\n\nShelter open.")
+  report = """
+    Bulletin 42 from w1aw: 4 copies
+      Earliest arrival: 2027-01-05T15:00:00Z (message 1)
+      Paths:
+        confirmed    W1AW-0* (message 2)
+        confirmed    K1ABC*,W1AW* (message 3)
+        confirmed    KB1DEF* (message 4)
+      No path: message 1
+      Text (messages 1, 2, 3, 4):
+        | Shelter open.
+
+    4 messages: 4 copies of 1 bulletin, 0 unreadable
+    """
+  with_mailbox("", () => {
+    expect run_command("- --bbs", input: contents) == CommandResult { stdout: "{report}\n" }
   })
 }

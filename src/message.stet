@@ -6,7 +6,12 @@ import ./identity
 import ./received
 
 // `on_separator` is the time on the line that begins the message in its mailbox.
-pub fn read(mail: [u8], on_separator: Moment?, position: Int) -> Reading {
+pub fn read(
+  mail: [u8],
+  on_separator: Moment?,
+  position: Int,
+  reads_blocks: Bool = false,
+) -> Reading {
   claim result.position() == position
 
   (root, problems) = mime.parse(mail, mime.Limits {})
@@ -14,7 +19,7 @@ pub fn read(mail: [u8], on_separator: Moment?, position: Int) -> Reading {
     // After any problem a header or a part may be missing, and that one might have voided the path.
     if not problems.is_empty() { fail Reason.malformed }
     id = identity.read(root.headers)
-    Contents { evidence, wording, unread } = contents.read(root)
+    Contents { evidence, wording, unread } = contents.read(root, id.station, reads_blocks)
     BulletinCopy {
       position,
       id,

@@ -1,5 +1,6 @@
 import time
-import ./samples { Transfer, encoded, multipart }
+import ./relay { Evidence }
+import ./samples { Transfer, encoded, file, multipart, path_of }
 import ./wording { Wording }
 
 const id_header = "X-Bulletin-Number: 42\nX-Origin-Station: W1AW\n"
@@ -7,8 +8,8 @@ const id_header = "X-Bulletin-Number: 42\nX-Origin-Station: W1AW\n"
 const stored_at = Moment.epoch() + 48h
 
 // Reads a message that has a bulletin's id and then `rest`.
-fn copy_of(rest: Str, received_at: Moment? = none) -> BulletinCopy {
-  match read(concat([id_header, rest]), received_at, 1) {
+fn copy_of(rest: Str, received_at: Moment? = none, reads_blocks: Bool = false) -> BulletinCopy {
+  match read(concat([id_header, rest]), received_at, 1, reads_blocks) {
     :readable(found) => found
     :unreadable(message) => fail message.reason
   }
@@ -247,4 +248,47 @@ test "a damaged message is unreadable" {
 test "an unreadable message keeps its subject" {
   expect read("Subject: Lunch?\n\nNoon.\n", none, 3)
     == :unreadable(Unreadable { position: 3, subject: "Lunch?", reason: :unidentified })
+}
+
+fn block_of(call: Str) -> Text { "R:270105/1455Z @:{call}\n\n" }
+
+test "however a text is sent, its block is a path and no part of the text" {
+  (kind, layout) = (each(0..parts_with("").size), each(0..3))
+  plain = copy_of(message_around(parts_with("15 beds")[kind], layout))
+  rest = message_around(parts_with("{block_of("B")}15 beds")[kind], layout)
+  found = copy_of(rest, reads_blocks: true)
+  expect found.wording == plain.wording
+  expect found.evidence == Evidence { paths: plain.evidence.paths + [path_of("B*")] }
+}
+
+test "blocks come after the trace and the hop logs, in the order of the message" {
+  rest = multipart("mixed", [
+    file("text/plain", "a.txt", "{block_of("C")}File"),
+    "\n{block_of("D")}Body",
+    file("text/plain", "b.txt", "R:12 cots"),
+    file("text/plain", "hops.txt", "B used"),
+  ])
+  found = copy_of("X-Gateway-Trace: A*\n{rest}", reads_blocks: true)
+  expect found.evidence.paths == ["A*", "B*", "C*", "D*"].map(words => path_of(words))
+  expect found.evidence.damage == [:routing_lines] and found.wording.text == "Body\nFile\nR:12 cots"
+}
+
+test "a part that isn't compared has no block, and a version that's only a block is compared" {
+  versions = ["\n{block_of("A")}", "Content-Type: text/html\n\n{block_of("B")}15 beds"]
+  form = file("application/pdf", "a.pdf", block_of("C"))
+  rest = multipart("mixed", [multipart("alternative", versions.map(part => part[..])), form])
+  found = copy_of(rest, reads_blocks: true)
+  expect found.evidence == Evidence { paths: [path_of("A*")] }
+  expect found.wording.text == "" and found.unread == ["a.pdf"]
+}
+
+test "a uuencoded file may have a block, and the text below one has none" {
+  (_, uuencoded) = encoded("{block_of("B")}File", :uuencode).cut_text("\n\n")
+  attached = "{uuencoded else ""}\n".replace("644 x", "644 x.txt")
+  (top, paths) =
+    each(("", "B* B*"), (block_of("A"), "A* B* B*"), ("R:270105/1455Z @:A\n", "A* B* B*"))
+  body = "\n{top}{attached}{attached}{block_of("C")}Body\n"
+  found = copy_of(each(body, multipart("mixed", [body])), reads_blocks: true)
+  expect found.evidence == Evidence { paths: paths.words().map(words => path_of(words)) }
+  expect found.wording.text == "{block_of("C")}Body\nFile\nFile"
 }

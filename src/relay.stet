@@ -28,10 +28,11 @@ pub fn RelayPath.used_hops(self) -> List<Hop> {
   @hops.filter(hop => hop.is_used)
 }
 
-// A trace or a hop log that's there, but can't be read.
-pub type Damage = trace | hop_log
+// A trace, a hop log or a block of routing lines that's there, but can't be read.
+pub type Damage = trace | hop_log | routing_lines
 
-// All that one copy says about its route: a path from its trace headers, and one from each hop log.
+// All that one copy says about its route: a path from its trace headers, one from each hop log,
+// and one from each block of routing lines.
 pub data Evidence { paths: List<RelayPath> = [], damage: List<Damage> = [] }
 
 // A copy took just one route, so all its paths have to name the same used hops.

@@ -63,6 +63,11 @@ fn path_section(copies: [BulletinCopy]) -> Text {
     + line_about("No path", copies, found => found.evidence.paths.is_empty())
     + line_about("Unreadable trace", copies, found => found.evidence.damage.has(:trace))
     + line_about("Unreadable hop log", copies, found => found.evidence.damage.has(:hop_log))
+    + line_about(
+      "Unreadable routing lines",
+      copies,
+      found => found.evidence.damage.has(:routing_lines),
+    )
     + line_about("Paths that disagree", copies, found => not found.evidence.agrees())
 }
 
