@@ -1,6 +1,7 @@
 // One copy of a bulletin, and the reasons why a message may not be one.
 import unicode
 import ./relay { Evidence }
+import ./routing { Leg }
 import ./wording { Wording }
 
 // A bulletin's number and its originating station's call, as a copy spells them.
@@ -20,6 +21,7 @@ pub data BulletinCopy {
   evidence: Evidence,
   wording: Wording,
   unread: List<Text> = [],  // the name of each part that has to be opened by hand
+  legs: List<Leg> = [],     // those of each of its readable blocks in turn
 }
 
 pub spec fn in_mailbox_order(copies: [BulletinCopy]) -> Bool {

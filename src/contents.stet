@@ -6,10 +6,10 @@ import ./bulletin { Reason }
 import ./hops
 import ./parts
 import ./relay { Evidence }
-import ./routing
+import ./routing { Leg }
 import ./wording { Wording }
 
-pub data Contents { evidence: Evidence, wording: Wording, unread: List<Text> }
+pub data Contents { evidence: Evidence, wording: Wording, unread: List<Text>, legs: List<Leg> }
 
 // `station` is the bulletin's own, and `reads_blocks` is whether to look for routing lines.
 pub fn read(root: Part, station: Str, reads_blocks: Bool) -> Contents {
@@ -40,17 +40,19 @@ pub fn read(root: Part, station: Str, reads_blocks: Bool) -> Contents {
     reads_blocks and not (body_starts.has(part.start) and file_ends.has(part.start))
   })
 
-  var evidence = hops.evidence_in(root.headers, hop_logs)
+  var evidence = hops.evidence_in(root.headers, hop_logs), legs = List<Leg>()
   for block in found {
     match block {
       :absent => {}
       :damaged => hops.note(edit evidence, :routing_lines, none)
-      :readable(stamps) =>
+      :readable(stamps) => {
         hops.note(edit evidence, :routing_lines, routing.hops_of(stamps, station))
+        legs.append(routing.legs_of(stamps))
+      }
     }
   }
 
-  Contents { evidence, wording, unread }
+  Contents { evidence, wording, unread, legs }
 }
 
 // The blocks are in the order of the message, which may have a file before its body.

@@ -528,3 +528,109 @@ test "the sender's own line is no hop, if it's at the bottom" with scenarios {
     expect run_command("- --bbs", input: contents) == CommandResult { stdout: "{report}\n" }
   })
 }
+
+test "copies that crossed different boards have the same text" with scenarios {
+  one_board = "R:270105/1430Z 88@w3qrs.#EPA.PA.USA.NOAM BPQ6.0.24\n"
+  quicker = "R:270105/1450Z 124@N2XYZ\nR:270105/1410Z @:K1ABC #:4471\n"
+  sender = "R:270105/1400Z @:W1AW.CT.USA.NOAM #:9\n"
+  contents = stored_at("15:00", "\n{two_boards}\nShelter open, 150 beds.")
+    + stored_at("14:40", "\n{one_board}{sender}\nShelter open, 150 beds.")
+    + stored_at("14:20", "X-Gateway-Trace: KB1DEF*\n\nShelter open, 15 beds.")
+    + stored_at("14:25", "X-Gateway-Trace: KB1DEF*\n\nShelter open, 15 beds.")
+    + stored_at("15:10", "\n{quicker}{sender}\nShelter open, 150 beds.")
+  report = """
+    Bulletin 42 from W1AW: 5 copies
+      Earliest arrival: 2027-01-05T14:20:00Z (message 3)
+      Paths:
+        confirmed    K1ABC*,N2XYZ* (messages 1, 5)
+        confirmed    W3QRS* (message 2)
+        confirmed    KB1DEF* (messages 3, 4)
+      Slowest leg: K1ABC to N2XYZ, 45 min (message 1)
+      Text (messages 1, 2, 5):
+        | Shelter open, 150 beds.
+      Differing text (messages 3, 4):
+        | Shelter open, 15 beds.
+
+    5 messages: 5 copies of 1 bulletin, 0 unreadable
+    """
+  expect_report(contents, report, args: with_bbs)
+}
+
+test "a block confirms, agrees and disagrees as a hop log does" with scenarios {
+  void_log = "Content-Type: text/x-hop-log\n\nK1ABC unused\nN1GHI used\n"
+  contents = stored_at(
+    "15:00",
+    "X-Gateway-Trace: K1ABC*,N2XYZ*,WIDE2-1\n\n{two_boards}\nShelter open.",
+  )
+    + stored_at("15:01", "X-Gateway-Trace: KB1DEF*\n\nR:270105/1430Z @:W3QRS\n\nShelter open.")
+    + stored_at("15:02", multipart("mixed", [
+      "\nR:270105/1430Z @:N1GHI\n\nShelter open.\n",
+      void_log,
+    ]))
+  report = """
+    Bulletin 42 from W1AW: 3 copies
+      Earliest arrival: 2027-01-05T15:00:00Z (message 1)
+      Paths:
+        confirmed    K1ABC*,N2XYZ*,WIDE2-1 (message 1)
+        confirmed    K1ABC*,N2XYZ* (message 1)
+        unconfirmed  KB1DEF* (message 2)
+        unconfirmed  W3QRS* (message 2)
+        void         K1ABC,N1GHI* (message 3)
+        unconfirmed  N1GHI* (message 3)
+      Paths that disagree: message 2
+      Slowest leg: K1ABC to N2XYZ, 45 min (message 1)
+      Text (messages 1, 2, 3):
+        | Shelter open.
+
+    3 messages: 3 copies of 1 bulletin, 0 unreadable
+    """
+  expect_report(contents, report, args: with_bbs)
+}
+
+test "a record gives its slowest leg, and the copies whose clocks run backward" with scenarios {
+  tops = [
+    "R:270105/1400Z @:N2XYZ\nR:270105/0900 @:K1ABC\nR:261201/0000Z @:W1AW",
+    "R:270102/0050Z @:N2XYZ\nR:270101/0020z @:K1ABC\nR:261230/2350Z @:W1AW",
+    "R:270105/1400Z @:N2XYZ\nR:270104/1330Z @:W3QRS\nR:270109/1400Z @:W1AW",
+    "R:270229/1400Z @:W3QRS\nR:270105/1400Z @:W1AW",
+  ]
+  contents = List
+      .filled_by(4, at => stored_at("15:0{at}", "\n{tops[at]}\n\nShelter open."))
+      .join("")
+    + "From MAILER-DAEMON\nSubject: Bulletin 43 de W1AW\n\n"
+    + "R:270105/1400Z @:K1ABC\nR:270105/1400Z @:W1AW\n\nRoad shut.\n\n"
+  report = """
+    Bulletin 42 from W1AW: 4 copies
+      Earliest arrival: 2027-01-05T15:00:00Z (message 1)
+      Paths:
+        confirmed    K1ABC*,N2XYZ* (messages 1, 2)
+        confirmed    W3QRS*,N2XYZ* (message 3)
+        confirmed    W3QRS* (message 4)
+      Slowest leg: W1AW to K1ABC, 1470 min (message 2)
+      Clock runs backward: message 3
+      Text (messages 1, 2, 3, 4):
+        | Shelter open.
+
+    Bulletin 43 from W1AW: 1 copy
+      Earliest arrival: unknown
+      Paths:
+        confirmed    K1ABC* (message 5)
+      Slowest leg: W1AW to K1ABC, 0 min (message 5)
+      Text (message 5):
+        | Road shut.
+
+    5 messages: 5 copies of 2 bulletins, 0 unreadable
+    """
+  expect_report(contents, report, args: with_bbs)
+}
+
+test "a leg may span the whole century, in either direction" with scenarios {
+  (first, last) = ("R:000101/0000Z @:A\n", "R:991231/2359Z @:B\n")
+  (top, line) = each(
+    (last + first, "  Slowest leg: A to B, 52595999 min (message 1)"),
+    (first + last, "  Clock runs backward: message 1"),
+  )
+  with_mailbox(stored_at("15:00", "\n{top}"), () => {
+    expect run_command(with_bbs).stdout.contains("* (message 1)\n{line}\n  Text")
+  })
+}

@@ -19,7 +19,7 @@ pub fn read(
     // After any problem a header or a part may be missing, and that one might have voided the path.
     if not problems.is_empty() { fail Reason.malformed }
     id = identity.read(root.headers)
-    Contents { evidence, wording, unread } = contents.read(root, id.station, reads_blocks)
+    Contents { evidence, wording, unread, legs } = contents.read(root, id.station, reads_blocks)
     BulletinCopy {
       position,
       id,
@@ -27,6 +27,7 @@ pub fn read(
       evidence,
       wording,
       unread,
+      legs,
     }
   } catch reason {
     return unreadable(root.headers, reason, position)

@@ -1,6 +1,7 @@
 // Merges the copies of one bulletin into its record.
 import ./bulletin { BulletinCopy, in_mailbox_order }
 import ./relay { RelayPath, lists_used_after_unused }
+import ./routing { Leg }
 
 pub data Arrival { time: Moment, position: Int }
 
@@ -26,6 +27,26 @@ pub fn earliest_arrival(copies: [BulletinCopy]) -> Arrival? {
   copies
     .filter_map(found => found.arrival.map(time => Arrival { time, position: found.position }))
     .min_by(arrival => arrival.time)
+}
+
+pub data Delay { leg: Leg, position: Int }
+
+// In a tie, this gives the first leg of the first copy.
+pub fn slowest_leg(copies: [BulletinCopy]) -> Delay? {
+  var slowest: Delay? = none
+  for found in copies {
+    for leg in found.legs {
+      is_slower = if slowest is some(so_far) {
+        leg.duration > so_far.leg.duration
+      } else {
+        not leg.is_backward()
+      }
+
+      if is_slower { slowest = Delay { leg, position: found.position } }
+    }
+  }
+
+  slowest
 }
 
 pub type Standing = confirmed | unconfirmed | void

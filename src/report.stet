@@ -2,7 +2,7 @@
 import printf
 import ./audit { Audit }
 import ./bulletin { BulletinCopy, in_mailbox_order }
-import ./record
+import ./record { Delay }
 import ./relay { RelayPath }
 import ./texts { Version }
 import ./wording { Wording }
@@ -38,6 +38,7 @@ fn record_text(copies: [BulletinCopy]) -> Text {
   heading
     + arrival_section(copies)
     + path_section(copies)
+    + delay_section(copies)
     + text_section(copies)
     + unread_section(copies)
 }
@@ -73,6 +74,13 @@ fn path_section(copies: [BulletinCopy]) -> Text {
 
 fn path_text(path: RelayPath) -> Text {
   path.hops.map(hop => if hop.is_used { "{hop.call}*" } else { hop.call }).join(",")
+}
+
+fn delay_section(copies: [BulletinCopy]) -> Text {
+  backward =
+    line_about("Clock runs backward", copies, found => found.legs.any(leg => leg.is_backward()))
+  Delay { leg, position } = record.slowest_leg(copies) else return backward
+  "  Slowest leg: {leg.from} to {leg.to}, {leg.duration / 1m} min (message {position})\n{backward}"
 }
 
 fn text_section(copies: [BulletinCopy]) -> Text {

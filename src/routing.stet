@@ -73,3 +73,21 @@ pub fn hops_of(stamps: [Stamp], station: Str) -> List<Hop> {
   relays = if is_sender { stamps[1..] } else { stamps }
   relays.map(stamp => Hop { call: stamp.call, is_used: true })
 }
+
+// The time from one board's line to the next, which is negative if their clocks run backward.
+pub data Leg { from: Text, to: Text, duration: Duration }
+
+pub fn Leg.is_backward(self) -> Bool { @duration < 0s }
+
+// The legs are in order of travel. A line with no known time is in none, and none skips over it.
+pub fn legs_of(stamps: [Stamp]) -> List<Leg> {
+  var legs = List<Leg>()
+  for at in 1..stamps.size {
+    (from, to) = (stamps[at - 1], stamps[at])
+    if from.time is some(start) and to.time is some(end) {
+      legs.push(Leg { from: from.call, to: to.call, duration: end - start })
+    }
+  }
+
+  legs
+}
