@@ -301,14 +301,28 @@ test "a station of several words needs its header" with scenarios {
   expect_report(contents, report, exit_code: 1)
 }
 
+fn expect_model(opening: model.Opening, mails: [model.Sent?], has_crlf: Bool, args: Str) {
+  contents =
+    (opening.text + model.mailbox_of(mails)).replace("\n", if has_crlf { "\r\n" } else { "\n" })
+  expect_report(contents, model.report_of(mails).trim_suffix("\n"), model.exit_code_of(mails), args)
+}
+
 test "the report matches a plain model" (
   opening: model.Opening,
   mails: List<model.Sent?>,
   has_crlf: Bool,
 ) with scenarios {
-  contents =
-    (opening.text + model.mailbox_of(mails)).replace("\n", if has_crlf { "\r\n" } else { "\n" })
-  expect_report(contents, model.report_of(mails).trim_suffix("\n"), model.exit_code_of(mails))
+  block = model.Block { lines: [], is_damaged: false }
+  without_blocks = mails.map(mail => mail.map(sent => model.Sent { ..sent, block }))
+  expect_model(opening, without_blocks, has_crlf, "net.mbox")
+}
+
+test "with --bbs, the report on copies with blocks matches the model too" (
+  opening: model.Opening,
+  mails: List<model.Sent?>,
+  has_crlf: Bool,
+) with scenarios {
+  expect_model(opening, mails, has_crlf, with_bbs)
 }
 
 test "an empty mailbox has no bulletins" with scenarios {

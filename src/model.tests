@@ -10,6 +10,7 @@ pub table Id | number: Str | station: Str | bulletin: Int {
 
 pub type Letter = a | b
 pub type Hops = List<(Letter, Bool)> where it.size <= 3
+type Calls = List<(Text, Bool)>
 pub type Minute = Int where 10 <= it <= 13
 
 // `sent` is in quoted-printable. Bodies have the same text when they're shown the same way.
@@ -56,6 +57,18 @@ pub table File | part: Str                                      | label: Str {
 
 pub type Files = List<File> where it.size <= 3
 
+// A board's line has a time with a Z, or one without. The lines are in order of travel.
+pub table Board | call: Str {
+  a             | "A"
+  b             | "B"
+  sender        | "W1AW"
+}
+
+pub type Lines = List<(Board, Minute?)> where it.size <= 4
+
+// A damaged block has a line that isn't a routing line below its others.
+pub data Block { lines: Lines, is_damaged: Bool }
+
 pub data Sent {
   has_mark: Bool,  // whether a byte order mark comes before its separator
   separator: Separator,
@@ -64,6 +77,7 @@ pub data Sent {
   is_trace_damaged: Bool,
   logs: Logs,
   minute: Minute?,
+  block: Block,  // above the body
   body: Body,
   files: Files,
 }
@@ -80,13 +94,23 @@ fn message_of(sent: Sent) -> Text {
   damage = if sent.is_trace_damaged { ",?" } else { "" }
   logs = sent.logs.map(log => "--x\nContent-Type: text/x-hop-log\n\n{log_text(log, sent.trace)}\n")
   files = sent.files.map(file => "--x\nContent-Type: {file.part}\n")
+  lines = block_lines(sent.block)
+  top = if lines.is_empty() { "" } else { "{lines.join("\n")}\n\n" }
   mark = if sent.has_mark { "\u{feff}" } else { "" }
   "{mark}{sent.separator.line}\n{stamp}"
     + "X-Bulletin-Number: {sent.id.number}\nX-Origin-Station: {sent.id.station}\n"
-    + "X-Gateway-Trace: {spelled(sent.trace)}{damage}\nContent-Type: multipart/mixed; boundary=x\n\n"
+    + "X-Gateway-Trace: {spelled(calls(sent.trace))}{damage}\nContent-Type: multipart/mixed; boundary=x\n\n"
     + "--x\nContent-Type: text/plain; charset=utf-8\n"
-    + "Content-Transfer-Encoding: quoted-printable\n\n{sent.body.sent}\n"
+    + "Content-Transfer-Encoding: quoted-printable\n\n{top}{sent.body.sent}\n"
     + "{logs.join("")}{files.join("")}--x--\n\n"
+}
+
+fn block_lines(block: Block) -> List<Text> {
+  lines = block.lines.reversed().map(((board, minute)) => {
+    "R:270105/14{if minute is some(m) { "{m}Z" } else { "00" }} @:{board.call}.USA"
+  })
+
+  if block.is_damaged { lines + ["R:2"] } else { lines }
 }
 
 fn log_text(log: Log, trace: Hops) -> Text {
@@ -101,8 +125,10 @@ fn log_lines(hops: Hops) -> Text {
   hops.map(((call, used)) => "{call.name} {if used { "used" } else { "unused" }}\n").join("")
 }
 
-fn spelled(hops: [(Letter, Bool)]) -> Text {
-  hops.map(((call, used)) => call.name.upper_ascii() + if used { "*" } else { "" }).join(",")
+fn calls(hops: Hops) -> Calls { hops.map(((call, used)) => (call.name.upper_ascii(), used)) }
+
+fn spelled(hops: [(Text, Bool)]) -> Text {
+  hops.map(((call, used)) => call + if used { "*" } else { "" }).join(",")
 }
 
 pub fn exit_code_of(mails: [Sent?]) -> Int {
@@ -110,6 +136,7 @@ pub fn exit_code_of(mails: [Sent?]) -> Int {
   if is_all_read { 0 } else { 1 }
 }
 
+// This is the report with --bbs. It's the same without it, if no message has a block.
 pub fn report_of(mails: [Sent?]) -> Text {
   var bulletins = List<Int>(), others = "", other_count = 0
   for at, mail in mails {
@@ -131,7 +158,12 @@ pub fn report_of(mails: [Sent?]) -> Text {
 
     id = copies[0].1.id
     report += "Bulletin {id.number} from {id.station}: {copies.size.with_noun("copy", "copies")}\n"
-    report += arrivals(copies) + paths(copies) + texts(copies) + unread(copies) + "\n"
+    report += arrivals(copies)
+      + paths(copies)
+      + delays(copies)
+      + texts(copies)
+      + unread(copies)
+      + "\n"
   }
 
   if other_count > 0 { report += "Unreadable messages:\n{others}\n" }
@@ -165,7 +197,7 @@ fn arrivals(copies: [(Int, Sent)]) -> Text {
   "  Earliest arrival: unknown\n"
 }
 
-fn is_void(hops: [(Letter, Bool)]) -> Bool {
+fn is_void(hops: [(Text, Bool)]) -> Bool {
   for at in 1..hops.size {
     if hops[at].1 and not hops[at - 1].1 { return true }
   }
@@ -175,19 +207,32 @@ fn is_void(hops: [(Letter, Bool)]) -> Bool {
 
 fn has_damaged_log(sent: Sent) -> Bool { sent.logs.any(log => log is :damaged(_)) }
 
-fn is_damaged(sent: Sent) -> Bool { sent.is_trace_damaged or has_damaged_log(sent) }
+fn is_damaged(sent: Sent) -> Bool {
+  sent.is_trace_damaged or has_damaged_log(sent) or sent.block.is_damaged
+}
 
-fn paths_of(sent: Sent) -> List<Hops> {
-  var found = List<Hops>()
-  if not sent.is_trace_damaged { found.push(sent.trace) }
+fn readable_lines(sent: Sent) -> Lines {
+  if sent.block.is_damaged { [] } else { sent.block.lines }
+}
+
+fn paths_of(sent: Sent) -> List<Calls> {
+  var found = List<Calls>()
+  if not sent.is_trace_damaged { found.push(calls(sent.trace)) }
   for log in sent.logs {
     match log {
-      :same_as_trace => found.push(sent.trace)
-      :listing(hops) => found.push(hops)
+      :same_as_trace => found.push(calls(sent.trace))
+      :listing(hops) => found.push(calls(hops))
       :damaged(_) => {}
     }
   }
 
+  var boards = Calls()
+  for at, (board, _) in readable_lines(sent) {
+    is_own = at == 0 and board == :sender and sent.id != :ssid
+    if not is_own { boards.push((board.call, true)) }
+  }
+
+  found.push(boards)
   found.filter(hops => hops.size > 0)
 }
 
@@ -196,7 +241,7 @@ fn disagrees(sent: Sent) -> Bool {
 }
 
 fn paths(copies: [(Int, Sent)]) -> Text {
-  var seen = List<Hops>()
+  var seen = List<Calls>()
   for (_, sent) in copies {
     for path in paths_of(sent) { seen.push_unique(path) }
   }
@@ -217,12 +262,49 @@ fn paths(copies: [(Int, Sent)]) -> Text {
     + remark("No path", copies, sent => paths_of(sent).is_empty())
     + remark("Unreadable trace", copies, sent => sent.is_trace_damaged)
     + remark("Unreadable hop log", copies, sent => has_damaged_log(sent))
+    + remark("Unreadable routing lines", copies, sent => sent.block.is_damaged)
     + remark("Paths that disagree", copies, sent => disagrees(sent))
+}
+
+// Each leg is its two calls and its minutes.
+fn legs(sent: Sent) -> List<(Text, Int)> {
+  var found = List<(Text, Int)>(), previous: (Board, Minute?)? = none
+  for line in readable_lines(sent) {
+    if (previous, line) is (some((from, some(start))), (to, some(end))) {
+      found.push(("{from.call} to {to.call}", Int(end) - start))
+    }
+
+    previous = line
+  }
+
+  found
+}
+
+fn delays(copies: [(Int, Sent)]) -> Text {
+  backward = remark("Clock runs backward", copies, sent => legs(sent).any(leg => leg.1 < 0))
+  for minutes in [3, 2, 1, 0] {
+    for (position, sent) in copies {
+      (ends, _) = legs(sent).first_where(leg => leg.1 == minutes) else continue
+      return "  Slowest leg: {ends}, {minutes} min (message {position})\n{backward}"
+    }
+  }
+
+  backward
+}
+
+fn text_of(sent: Sent) -> Text {
+  if not sent.block.is_damaged { return sent.body.shown }
+  top = block_lines(sent.block).map(line => "\n    | {line}").join("")
+  match sent.body {
+    :empty => top
+    :spaced => "{top}\n    |\n    |{sent.body.shown}"
+    else => "{top}\n    |{sent.body.shown}"
+  }
 }
 
 fn texts(copies: [(Int, Sent)]) -> Text {
   var seen = List<Text>()
-  for (_, sent) in copies { seen.push_unique(sent.body.shown) }
+  for (_, sent) in copies { seen.push_unique(text_of(sent)) }
 
   var common = "  No text has more copies than every other.\n", differing = ""
   for text in seen {
@@ -237,11 +319,11 @@ fn texts(copies: [(Int, Sent)]) -> Text {
 }
 
 fn votes(copies: [(Int, Sent)], shown: Str) -> Int {
-  copies.count(((_, sent)) => sent.body.shown == shown)
+  copies.count(((_, sent)) => text_of(sent) == shown)
 }
 
 fn version(label: Str, copies: [(Int, Sent)], shown: Str) -> Text {
-  "  {label} ({naming(copies, sent => sent.body.shown == shown)}):{shown}\n"
+  "  {label} ({naming(copies, sent => text_of(sent) == shown)}):{shown}\n"
 }
 
 fn unread(copies: [(Int, Sent)]) -> Text {
