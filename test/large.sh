@@ -67,3 +67,29 @@ BEGIN {
 test "$(tail -n 1 out)" = '100,001 messages: 100,001 copies of 1 bulletin, 0 unreadable'
 test "$(grep -c '^    As sent: ' out)" = 300000
 test "$(grep -c '^  Not read: ' out)" = 109998
+
+# Many copies each crossed their own board, with noise in its remark. One has a very long block, in
+# which every leg but the first runs backward, and the last has as many blocks as a message may.
+awk 'function head() { printf "From gw Tue Jan  5 15:00:00 2027\nSubject: Bulletin 1 de W1AW\n" }
+BEGIN {
+  for (i = 1; i <= 100000; i++) {
+    head(); printf "\nR:270105/1410Z %d@K%d.USA \351\nR:270105/1400Z @:W1AW\n\nCaf\303\251\n\n", i, i
+  }
+  head(); print ""
+  for (i = 0; i < 500000; i++) {
+    printf "R:%02d%02d%02d/%02d%02dZ @:N%d\n",
+      1 + i / 483840, 1 + i / 40320 % 12, 1 + i / 1440 % 28, i / 60 % 24, i % 60, i
+  }
+  printf "R:010101/0000Z @:W1AW\n\nCaf\303\251\n\n"
+  head(); printf "Content-Type: multipart/mixed; boundary=b\n\n"
+  for (i = 1; i <= 9999; i++) printf "--b\n\nR:270105/1400Z @:P%d\n", i
+  print "--b--"
+}' > boards.mbox
+
+"$PROGRAM" --bbs boards.mbox > out
+test "$(tail -n 1 out)" = '100,002 messages: 100,002 copies of 1 bulletin, 0 unreadable'
+test "$(grep -c '^    confirmed ' out)" = 100001
+test "$(grep -c '^    unconfirmed ' out)" = 9999
+test "$(grep -c '^    | ' out)" = 1
+grep -qx '  Slowest leg: W1AW to N499999, 541759 min (message 100001)' out
+grep -qx '  Clock runs backward: message 100001' out
