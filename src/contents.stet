@@ -57,6 +57,12 @@ pub fn read(root: Part, station: Str, reads_blocks: Bool) -> Contents {
 
 // The blocks are in the order of the message, which may have a file before its body.
 fn read_texts(texts: [Part], may_have_block: fn(Part) -> Bool) -> (Wording, List<Block>) {
+  claim if every part in texts { parts.decoded(part) is not none } {
+    succeeds
+  } else {
+    fails Reason.undecodable
+  }
+
   var wording = Wording { text: "" }, found = List<(Size, Block)>()
   for part in texts {
     bytes = parts.decoded(part) else fail Reason.undecodable

@@ -36,6 +36,24 @@ pub fn read(
   :readable(found)
 }
 
+// Reading blocks never changes a message's bulletin, its arrival, or whether and why it's
+// unreadable.
+pub proof fn blocks_change_no_filing(mail: [u8], on_separator: Moment?, position: Int) {
+  claim if read(mail, on_separator, position, false) returns plain {
+    if read(mail, on_separator, position, true) returns with_blocks {
+      is_filed_alike(plain, with_blocks)
+    }
+  }
+}
+
+spec fn is_filed_alike(a: Reading, b: Reading) -> Bool {
+  match a {
+    :readable(found) =>
+      b is :readable(other) and other.id == found.id and other.arrival == found.arrival
+    :unreadable(_) => b == a
+  }
+}
+
 pub fn unreadable(headers: Headers, reason: Reason, position: Int) -> Reading {
   claim result.position() == position
 

@@ -33,6 +33,31 @@ pub data Delay { leg: Leg, position: Int }
 
 // In a tie, this gives the first leg of the first copy.
 pub fn slowest_leg(copies: [BulletinCopy]) -> Delay? {
+  claim (result is none) == every found in copies {
+    every leg in found.legs { leg.duration < 0s }
+  }
+
+  // It's a leg of the copy that it names, it doesn't end before it starts, and no leg is longer.
+  claim if result is some(slowest) {
+    slowest.leg.duration >= 0s
+      and any found in copies {
+        found.position == slowest.position and found.legs.has(slowest.leg)
+      }
+      and every found in copies {
+        every leg in found.legs { leg.duration <= slowest.leg.duration }
+      }
+  }
+
+  claim if in_mailbox_order(copies) and result is some(slowest) {
+    every found in copies {
+      every at, leg in found.legs {
+        leg.duration != slowest.leg.duration
+          or slowest.position < found.position
+          or (slowest.position == found.position and found.legs[..at + 1].has(slowest.leg))
+      }
+    }
+  }
+
   var slowest: Delay? = none
   for found in copies {
     for leg in found.legs {

@@ -2,7 +2,7 @@
 import time
 import unicode
 import ./hops
-import ./relay { Hop }
+import ./relay { Hop, lists_used_after_unused }
 
 // What one board's line says. The time is none if it's unknown.
 pub data Stamp { call: Text, time: Moment? }
@@ -66,8 +66,20 @@ fn moment_of(date: Int, clock: Int) -> Moment? {
 
 const spaces = ascii_set(" \t")
 
+spec fn begins_at(stamps: [Stamp], station: Str) -> Bool {
+  stamps.size > 0 and unicode.fold_full(stamps[0].call) == unicode.fold_full(station)
+}
+
 // A trace doesn't list the sender, so the bulletin's own station isn't the first hop here either.
 pub fn hops_of(stamps: [Stamp], station: Str) -> List<Hop> {
+  // It's a used hop for each line in turn, and only the sender's, at the bottom, is left out.
+  claim result.size == stamps.size - if begins_at(stamps, station) { 1 } else { 0 }
+  claim every at, hop in result {
+    hop.is_used and hop.call == stamps[stamps.size - result.size + at].call
+  }
+
+  claim not lists_used_after_unused(result)
+
   is_sender =
     stamps.first() is some(first) and unicode.fold_full(first.call) == unicode.fold_full(station)
   relays = if is_sender { stamps[1..] } else { stamps }
@@ -79,8 +91,20 @@ pub data Leg { from: Text, to: Text, duration: Duration }
 
 pub fn Leg.is_backward(self) -> Bool { @duration < 0s }
 
+spec fn joins(leg: Leg, lower: Stamp, upper: Stamp) -> Bool {
+  leg.from == lower.call
+    and leg.to == upper.call
+    and lower.time is some(start)
+    and upper.time is some(end)
+    and leg.duration == end - start
+}
+
 // The legs are in order of travel. A line with no known time is in none, and none skips over it.
 pub fn legs_of(stamps: [Stamp]) -> List<Leg> {
+  claim every leg: Leg {
+    result.has(leg) == any at in 1..stamps.size { joins(leg, stamps[at - 1], stamps[at]) }
+  }
+
   var legs = List<Leg>()
   for at in 1..stamps.size {
     (from, to) = (stamps[at - 1], stamps[at])
