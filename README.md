@@ -6,6 +6,7 @@ and any copies whose text differs.
 
     stet build                    # writes tmp/main
     tmp/main examples/net.mbox    # or - for standard input
+    tmp/main --bbs net.mbox       # also reads packet bulletin boards' routing lines
 
 ```text
 Bulletin 42 from W1AW: 3 copies
@@ -28,13 +29,13 @@ Unreadable messages:
 Messages are numbered by their place in the mailbox, and a star marks a used hop. A path is:
 
 - **void** if it lists a used hop after an unused one.
-- **confirmed** if some copy lists it, and that copy's trace and hop logs are all readable, aren't
-  void and name the same used hops.
+- **confirmed** if some copy lists it, and that copy's trace, hop logs and any blocks of routing lines
+  are all readable, aren't void and name the same used hops.
 - **unconfirmed** otherwise.
 
-The exit code is 0 if everything was read, and 1 if the report names an unreadable message, trace or
-hop log. It's 2 for a wrong command line or a mailbox that can't be read, and 3 if the report
-couldn't be written.
+The exit code is 0 if everything was read, and 1 if the report names an unreadable message, trace,
+hop log or block of routing lines. It's 2 for a wrong command line or a mailbox that can't be read,
+and 3 if the report couldn't be written.
 
 ## What it reads
 
@@ -53,6 +54,28 @@ blank or another version of the body, it's named at the end of the record, to be
 These formats are our own choice, and haven't met a real export. Try them on one before you rely on
 the report. NOTES.md has the finer rules.
 
+## Packet bulletin boards
+
+Each board adds a line above the text, newest first:
+
+    R:270105/1455Z @:N2XYZ.#NY.USA.NOAM #:123 [Albany]
+    R:270105/1410Z 4471@K1ABC.#CT.USA.NOAM
+
+These are just text, unless you give `--bbs`. Then such a block, down to the next blank line, is one
+more path of its copy, here `K1ABC*,N2XYZ*`, and is left out of the text. A bottom line from the
+bulletin's own station is no hop. A record may also have these lines:
+
+```text
+  Unreadable routing lines: message 3
+  Slowest leg: K1ABC to N2XYZ, 45 min (message 1)
+  Clock runs backward: messages 2, 4
+```
+
+The first names copies whose block has a line that isn't a routing line. That block gives no path or
+leg and stays in the text, and its copy confirms nothing. A leg is two adjacent lines that both have a
+real time with a `Z`. One that ends before it starts is never the slowest, and its copy is named in
+the last line.
+
 ## What's proved, and what's tested
 
 These are proved, for any messages once they've been parsed:
@@ -70,8 +93,13 @@ These are proved, for any messages once they've been parsed:
   have it, and no other.
 - A bulletin's unread parts have exactly the names that its copies gave, each once. Beside each are all
   the messages that have it, once each and in order, and no other. Finding those parts is only tested.
+- A readable block's hops are its calls in order, all used, less the first if that's the bulletin's own
+  station. Its legs are exactly its pairs of adjacent lines with known times. Reading the lines from
+  the bottom up, the order of the legs, and adding these to the copy are only tested.
+- The slowest leg is a leg of the copy that's named, doesn't end before it starts, and is as long as
+  any. In a tie it's the first of the first such copy. There's one unless every leg runs backward.
 
-Two steps that come before those are proved too:
+These steps that come before those are proved too:
 
 - **Splitting.** extra/mbox splits the mailbox first, and misses some separators, such as
   `From MAILER-DAEMON` with no date, or one after a byte order mark or in the middle of a line. Each of
@@ -81,15 +109,20 @@ Two steps that come before those are proved too:
   tested.
 - **Evening out a text** and joining its parts change nothing but white space. A part in which
   decoding left a `�` keeps the bytes that were sent as well, again apart from white space. Which
-  white space counts, which parts make up the text, and decoding them are only tested.
+  white space counts, which parts make up the text, decoding them and leaving out a block are only
+  tested.
+- **Reading a message** with `--bbs` gives the same number, station and arrival as without it, or the
+  same reason why it's unreadable.
 
 The rest is only tested: reading ids, hops and times from a message, printing the report, and the
-exit code. The whole report and the exit code are compared with a plain model on generated
-mailboxes, which have eight texts, up to three hop logs and three other files in a message, damaged
-traces and hop logs, and separator lines with no date or with a byte order mark. Each part of a
-generated MIME tree is looked for in the report, and blank parts are sent in every transfer encoding.
-Sample messages are also cut at every byte, with and without another message after them. The proofs
-cover the calls that return, and don't rule out a crash.
+exit code. The whole report and the exit code are compared with a plain model on generated mailboxes,
+which have eight texts, up to three hop logs and three other files in a message, damaged traces and
+hop logs, and separator lines with no date or with a byte order mark. With `--bbs` they also have
+blocks of up to four routing lines, some damaged. Generated noisy texts in many charsets are checked
+to be the same below a readable block as without one. Each part of a generated MIME tree is looked
+for in the report, and blank parts are sent in every transfer encoding. Sample messages are also cut
+at every byte, with and without another message after them. The proofs cover the calls that return,
+and don't rule out a crash.
 
 ## Limits
 
@@ -105,9 +138,13 @@ The report and the exit code give no sign of these:
   confirmed without it.
 - The date on a `From ` line is taken as UTC unless it has a zone. If an export writes local time
   there, a copy with no usable `Received` date is hours off, and may wrongly be named as the earliest.
+- Boards' clocks are taken on trust. One that's wrong, or that puts a `Z` on local time, can make a leg
+  look slow or hide a real delay, and is only noticed if it makes a leg end before it starts.
+- All that follows a routing line's address is a remark, and `--bbs` doesn't show it. That includes
+  any line that noise has joined to it.
 
 A hop log under another name, such as `route.txt`, is compared as text or named as not read, and the
 copy's path is confirmed without it.
 
 Every copy's text is kept in memory. A 590 MB mailbox of 500,000 messages took about 5 seconds and
-830 MB.
+830 MB. With a block on every message, `--bbs` takes about a third longer.
