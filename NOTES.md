@@ -1,9 +1,9 @@
 # Notes
 
 ## Open questions
-- **Should a plain version that's only a block count as blank?** We take it for text, since `--bbs`
-  doesn't change which parts are compared. So its copy's text is empty, and the HTML beside it isn't
-  compared, though it would have been if no board had added the block.
+- **How should `--brief` show a path that's void only because of an alias,** such as `WIDE1-1,K1ABC*`?
+  Without the alias it would be `K1ABC*`, and could share a confirmed line, which rule 1 forbids. So
+  we keep the aliases before its last used hop, and it has a `void` line of its own.
 
 ## Rules that must always hold
 1. A path that lists a used hop after an unused one is void, and is never a confirmed route.
@@ -12,7 +12,7 @@
 3. A record's earliest arrival is the arrival of one of its copies, and no copy arrived before it.
 4. Every message lands in exactly one record or in the list of unreadable messages.
 5. A record lists each path of its copies once, and no other path. It names beside each path just the
-   copies that list it.
+   copies that list it. With `--brief`, that holds of the paths as they're shown.
 6. A copy whose text differs from the rest is always pointed out, and no other copy is. Each copy is
    named under its own text alone.
 7. A blank part is blank in every transfer encoding.
@@ -21,6 +21,7 @@
 9. With `--bbs`, a readable block never makes two texts differ, and leaving it out never hides any
    other difference.
 10. `--bbs` never changes which record a message lands in, whether it's unreadable, or any arrival.
+11. `--brief` changes only the lines that list paths, and never the exit code.
 
 ## Other rules
 - The formats in README.md are our own choice, and they stand.
@@ -95,6 +96,8 @@
 - A part that's compared as text has a block if, once decoded, its first line that isn't blank begins
   with `R:` and a digit. The block ends at the next blank line, or the part's end. Lines end in LF,
   CR LF or CR, and a blank one has only ASCII white space.
+- A plain version that's only a block isn't blank, so the HTML beside it isn't compared. If the block
+  is readable, that version's text is empty.
 - A file that's uuencoded in a body is a part of its own. It ends a block right above it, and what's
   below it is only text.
 - A routing line is `R:`, six digits, `/`, four digits, perhaps `Z` or `z`, spaces or tabs, and then
@@ -117,3 +120,13 @@
 - The slowest leg is the longest of any copy, even if that's 0 min. A tie goes to the first block in
   the mailbox, and its first leg travelled. A leg that ends before it starts is never the slowest, and
   its copy is named once after `Clock runs backward`. Neither line changes a standing or the exit code.
+
+## Rules for `--brief`
+- An alias is `WIDE`, `TRACE` or `RELAY` in any case, then perhaps one digit, then perhaps `-` and one
+  digit, and nothing more. A path is shown without its unused aliases, and as `direct` if nothing is
+  left. Its copy still has a path.
+- A void path stays void. If only aliases make it so, those before its last used hop stay, so
+  `WIDE1-1,K1ABC*,WIDE2-1` is shown as `WIDE1-1,K1ABC*`. But `W3QRS,WIDE1-1,K1ABC*` is shown as
+  `W3QRS,K1ABC*`, which is still void.
+- Paths that are shown alike share a line, where the first of them would have gone. It names each of
+  their copies once, in order, and is confirmed if any of them is.
