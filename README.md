@@ -134,6 +134,8 @@ The report and the exit code give no sign of these:
   has a shorter text, and lacks the rest of any hop log that was in that body.
 - Only one version of a body is compared, so copies whose plain versions match have the same text,
   whatever their HTML says. Anything before a multipart's first part or after its last is ignored.
+- A plain version that's only a block of routing lines isn't blank, so the HTML beside it isn't
+  compared. With `--bbs` its text is shown as empty, whatever the HTML says.
 - A radio hop whose header says neither `with AX25` nor `via AX25` isn't seen. The copy's path is
   confirmed without it.
 - The date on a `From ` line is taken as UTC unless it has a zone. If an export writes local time

@@ -648,3 +648,21 @@ test "a leg may span the whole century, in either direction" with scenarios {
     expect run_command(with_bbs).stdout.contains("* (message 1)\n{line}\n  Text")
   })
 }
+
+test "a plain version that's only a block isn't blank, so its HTML isn't compared" with scenarios {
+  versions = multipart("alternative", [
+    "Content-Type: text/plain\n\n{two_boards.trim_end()}",
+    "Content-Type: text/html\n\n<p>Shelter open, 150 beds.</p>",
+  ])
+  report = """
+    Bulletin 42 from W1AW: 1 copy
+      Earliest arrival: 2027-01-05T15:00:00Z (message 1)
+      Paths:
+        confirmed    K1ABC*,N2XYZ* (message 1)
+      Slowest leg: K1ABC to N2XYZ, 45 min (message 1)
+      Text (message 1): empty
+
+    1 message: 1 copy of 1 bulletin, 0 unreadable
+    """
+  expect_report(stored_at("15:00", versions), report, args: with_bbs)
+}
