@@ -1,7 +1,18 @@
 // Relay paths, and the rules for when one is void and when a copy confirms one.
 
 // A station that a path names. A used hop relayed the copy, and an unused one was only asked to.
+// The call is in upper case.
 pub data Hop { call: Text, is_used: Bool }
+
+// An alias, such as WIDE2-1, asks for a relay without naming a station.
+fn is_alias(call: Str) -> Bool {
+  ["WIDE", "TRACE", "RELAY"].any(word => {
+    rest = call.bytes.strip_prefix(word) else return false
+    rest is [] | ['0'..='9'] | ['-', '0'..='9'] | ['0'..='9', '-', '0'..='9']
+  })
+}
+
+fn Hop.is_unused_alias(self) -> Bool { not @is_used and is_alias(@call) }
 
 // The hops are in order of travel, from the originating station to the gateway.
 pub data RelayPath { hops: List<Hop> }
@@ -26,6 +37,20 @@ pub fn RelayPath.used_hops(self) -> List<Hop> {
   }
 
   @hops.filter(hop => hop.is_used)
+}
+
+// The path without its unused aliases. If they're all that makes it void, those before its last
+// used hop stay, or it would pass for a real route.
+pub fn RelayPath.brief(self) -> RelayPath {
+  shortest = RelayPath { hops: without_unused_aliases(@hops) }
+  if shortest.is_void() or not @is_void() { return shortest }
+
+  last_used = @hops.find_last_where(hop => hop.is_used) else panic("a void path has a used hop")
+  RelayPath { hops: @hops[..last_used] + without_unused_aliases(@hops[last_used..]) }
+}
+
+fn without_unused_aliases(hops: [Hop]) -> List<Hop> {
+  hops.filter(hop => not hop.is_unused_alias())
 }
 
 // A trace, a hop log or a block of routing lines that's there, but can't be read.
