@@ -1,4 +1,4 @@
-// bulletin-audit [--bbs] MAILBOX
+// bulletin-audit [--bbs] [--brief] MAILBOX
 //
 // Reads an mbox export of relayed radio bulletins, and prints one merged record for each bulletin.
 import cli
@@ -12,6 +12,7 @@ import ./report
 data Options {
   mailbox: cli.FileOrDash,  // the mbox file, or - for standard input
   bbs: Bool,                // read the R: lines that packet bulletin boards add above a text
+  brief: Bool,              // leave unused aliases, such as WIDE2-1, out of the paths listed
 }
 
 Options is cli.Cli { mailbox as "MAILBOX" }
@@ -29,7 +30,7 @@ fn main() -> u8 {
     return report_error(2, "{e}")
   }
 
-  io.with_stdout(add => report.write(audit, add)) catch e {
+  io.with_stdout(add => report.write(audit, add, is_brief: options.brief)) catch e {
     return report_error(3, "the report is incomplete: {e}")
   }
 

@@ -79,15 +79,28 @@ pub type Standing = confirmed | unconfirmed | void
 // A path's standing, and the positions of the copies that list it.
 pub data Listing { standing: Standing, positions: List<Int> }
 
-fn confirmed_paths(copies: [BulletinCopy]) -> Set<RelayPath> {
+// The code makes this choice in place, since a call would copy each path that it leaves whole.
+spec fn shown(path: RelayPath, is_brief: Bool) -> RelayPath {
+  if is_brief { path.brief() } else { path }
+}
+
+// Whether one of the copy's paths is shown as `path`.
+spec fn lists(found: BulletinCopy, path: RelayPath, is_brief: Bool) -> Bool {
+  any whole in found.evidence.paths { shown(whole, is_brief) == path }
+}
+
+fn confirmed_paths(copies: [BulletinCopy], is_brief: Bool) -> Set<RelayPath> {
   claim every path: RelayPath {
     result.has(path)
-      == any found in copies { found.evidence.paths.has(path) and found.evidence.is_sound() }
+      == any found in copies { lists(found, path, is_brief) and found.evidence.is_sound() }
   }
 
   var confirmed = Set<RelayPath>()
   for found in copies {
-    if found.evidence.is_sound() { confirmed.extend(found.evidence.paths) }
+    if not found.evidence.is_sound() { continue }
+    for whole in found.evidence.paths {
+      _ = if is_brief { confirmed.add(whole.brief()) } else { confirmed.add(whole) }
+    }
   }
 
   confirmed
@@ -97,19 +110,21 @@ fn standing_of(path: RelayPath, confirmed: Set<RelayPath>) -> Standing {
   if path.is_void() { :void } else if confirmed.has(path) { :confirmed } else { :unconfirmed }
 }
 
-spec fn positions_listing(copies: [BulletinCopy], path: RelayPath) -> [Int] {
-  copies.filter(found => found.evidence.paths.has(path)).map(found => found.position)
+spec fn positions_listing(copies: [BulletinCopy], path: RelayPath, is_brief: Bool) -> [Int] {
+  copies.filter(found => lists(found, path, is_brief)).map(found => found.position)
 }
 
-// The paths are in the order that the mailbox first lists them.
-pub fn distinct_paths(copies: [BulletinCopy]) -> Map<RelayPath, Listing> {
+// The paths as they're shown, in the order that the mailbox first lists them.
+pub fn distinct_paths(copies: [BulletinCopy], is_brief: Bool) -> Map<RelayPath, Listing> {
   proved require in_mailbox_order(copies)
 
   // Beside a path are all the copies that list it, once each and in order, and no other.
-  claim every path, listing in result { listing.positions == positions_listing(copies, path) }
+  claim every path, listing in result {
+    listing.positions == positions_listing(copies, path, is_brief)
+  }
 
   claim every path: RelayPath {
-    result.has(path) == any found in copies { found.evidence.paths.has(path) }
+    result.has(path) == any found in copies { lists(found, path, is_brief) }
   }
 
   claim every path, listing in result {
@@ -118,27 +133,32 @@ pub fn distinct_paths(copies: [BulletinCopy]) -> Map<RelayPath, Listing> {
 
   claim every path, listing in result {
     (listing.standing == :confirmed)
-      == any found in copies { found.evidence.paths.has(path) and found.evidence.is_sound() }
+      == any found in copies { lists(found, path, is_brief) and found.evidence.is_sound() }
   }
 
-  confirmed = confirmed_paths(copies)
+  confirmed = confirmed_paths(copies, is_brief)
   var paths = Map<RelayPath, Listing>()
   for done, found in copies {
     invariant every path: RelayPath {
-      (paths.get(path)?.positions else []) == positions_listing(copies[..done], path)
+      (paths.get(path)?.positions else []) == positions_listing(copies[..done], path, is_brief)
     }
 
     prove every path: RelayPath {
-      positions_listing(copies[..done], path).last() != found.position
+      positions_listing(copies[..done], path, is_brief).last() != found.position
     }
 
-    for at, path in found.evidence.paths {
+    for at, whole in found.evidence.paths {
       invariant every other: RelayPath {
         (paths.get(other)?.positions else [])
-          == positions_listing(copies[..done], other)
-            + if found.evidence.paths[..at].has(other) { [found.position] } else { [] }
+          == positions_listing(copies[..done], other, is_brief)
+            + if found.evidence.paths[..at].any(earlier => shown(earlier, is_brief) == other) {
+              [found.position]
+            } else {
+              []
+            }
       }
 
+      path = if is_brief { whole.brief() } else { whole }
       standing = standing_of(path, confirmed)
       edit positions = paths.get_or_insert(path, Listing { standing, positions: [] }).positions
       if positions.last() != found.position { positions.push(found.position) }

@@ -21,13 +21,14 @@ test "an arrival may be before 1970, or far in the future" {
 }
 
 // Each copy is written as its paths, with a semicolon between them.
-fn listings(copies: [Str]) -> List<(RelayPath, Standing, List<Int>)> {
+fn listings(copies: [Str], is_brief: Bool = false) -> List<(RelayPath, Standing, List<Int>)> {
   built = List.filled_by(copies.size, at => BulletinCopy {
     ..bare_copy(at + 1),
     evidence: Evidence { paths: copies[at].split(';').map(words => path_of(words)) },
   })
 
-  distinct_paths(built).map((path, listing) => (path, listing.standing, listing.positions))
+  distinct_paths(built, is_brief)
+    .map((path, listing) => (path, listing.standing, listing.positions))
 }
 
 test "each path is listed once, with each of its copies once" {
@@ -44,4 +45,9 @@ test "one sound copy confirms a path, before or after a copy that contradicts it
     (path_of("B*"), :unconfirmed, [1]),
     (path_of("X A*"), :void, [3]),
   ]
+}
+
+test "brief paths share the first one's place, name each copy once, and one confirms them" {
+  expect listings(["A* RELAY;B*", "A*;A* WIDE", "B* WIDE;A* RELAY"], is_brief: true)
+    == [(path_of("A*"), :confirmed, [1, 2, 3]), (path_of("B*"), :unconfirmed, [1, 3])]
 }

@@ -7,8 +7,9 @@ import ./relay { RelayPath }
 import ./texts { Version }
 import ./wording { Wording }
 
-pub fn write<E>(audit: Audit, add: fn([u8]) fails E) {
-  for _, copies in audit.bulletins { add("{record_text(copies)}\n") }
+// `is_brief` is whether to list paths without their unused aliases.
+pub fn write<E>(audit: Audit, add: fn([u8]) fails E, is_brief: Bool = false) {
+  for _, copies in audit.bulletins { add("{record_text(copies, is_brief)}\n") }
 
   if not audit.unreadable.is_empty() {
     add("Unreadable messages:\n")
@@ -30,14 +31,14 @@ fn summary(audit: Audit) -> Text {
   "{messages}: {copies} of {bulletins}, {audit.unreadable.size} unreadable\n"
 }
 
-fn record_text(copies: [BulletinCopy]) -> Text {
+fn record_text(copies: [BulletinCopy], is_brief: Bool) -> Text {
   proved require in_mailbox_order(copies)
 
   id = copies[0].id
   heading = "Bulletin {id.number} from {id.station}: {copy_count(copies.size)}\n"
   heading
     + arrival_section(copies)
-    + path_section(copies)
+    + path_section(copies, is_brief)
     + delay_section(copies)
     + text_section(copies)
     + unread_section(copies)
@@ -50,10 +51,10 @@ fn arrival_section(copies: [BulletinCopy]) -> Text {
     + line_about("No arrival time", copies, found => found.arrival is none)
 }
 
-fn path_section(copies: [BulletinCopy]) -> Text {
+fn path_section(copies: [BulletinCopy], is_brief: Bool) -> Text {
   proved require in_mailbox_order(copies)
 
-  paths = record.distinct_paths(copies)
+  paths = record.distinct_paths(copies, is_brief)
   var section = if paths.is_empty() { "" } else { "  Paths:\n" }
   for path, listing in paths {
     standing = listing.standing.name.pad_end("unconfirmed".size)
@@ -72,7 +73,9 @@ fn path_section(copies: [BulletinCopy]) -> Text {
     + line_about("Paths that disagree", copies, found => not found.evidence.agrees())
 }
 
+// Calls are in upper case, so none can pass for "direct".
 fn path_text(path: RelayPath) -> Text {
+  if path.hops.is_empty() { return "direct" }
   path.hops.map(hop => if hop.is_used { "{hop.call}*" } else { hop.call }).join(",")
 }
 
