@@ -304,10 +304,13 @@ test "a station of several words needs its header" with scenarios {
 fn expect_model(opening: model.Opening, mails: [model.Sent?], has_crlf: Bool, args: Str) {
   contents =
     (opening.text + model.mailbox_of(mails)).replace("\n", if has_crlf { "\r\n" } else { "\n" })
-  expect_report(contents, model.report_of(mails).trim_suffix("\n"), model.exit_code_of(mails), args)
+  for (option, is_brief) in [("", false), (" --brief", true)] {
+    report = model.report_of(mails, is_brief).trim_suffix("\n")
+    expect_report(contents, report, model.exit_code_of(mails), args + option)
+  }
 }
 
-test "the report matches a plain model" (
+test "the report matches a plain model, with and without --brief" (
   opening: model.Opening,
   mails: List<model.Sent?>,
   has_crlf: Bool,
@@ -797,4 +800,20 @@ test "--brief and --bbs go together, in either order" with scenarios {
     "  Slowest leg: K1ABC to N2XYZ, 45 min (message 1)",
   ])
   expect_report(contents, report, args: each("--brief {with_bbs}", "--bbs {with_brief}"))
+}
+
+fn without_path_lines(report: Str) -> List<Str> {
+  report.lines().filter(line => {
+    not ["confirmed", "unconfirmed", "void"].any(standing => line.starts_with("    {standing} "))
+  })
+}
+
+test "--brief changes only the lines that list paths" (mails: List<model.Sent?>, has_bbs: Bool)
+    with scenarios {
+  args = if has_bbs { with_bbs } else { "net.mbox" }
+  with_mailbox(model.mailbox_of(mails), () => {
+    (whole, brief) = (run_command(args), run_command("--brief {args}"))
+    expect without_path_lines(brief.stdout) == without_path_lines(whole.stdout)
+    expect brief.exit_code == whole.exit_code and brief.stderr == whole.stderr
+  })
 }

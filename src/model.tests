@@ -8,8 +8,14 @@ pub table Id | number: Str | station: Str | bulletin: Int {
   ssid       | "7A"        | "W1AW-1"     | 3
 }
 
-pub type Letter = a | b
-pub type Hops = List<(Letter, Bool)> where it.size <= 3
+pub table Call | sent: Str | is_alias: Bool {
+  a            | "a"       | false
+  b            | "b"       | false
+  wide         | "Wide2-1" | true
+  relay        | "relay"   | true
+}
+
+pub type Hops = List<(Call, Bool)> where it.size <= 3
 type Calls = List<(Text, Bool)>
 pub type Minute = Int where 10 <= it <= 13
 
@@ -122,10 +128,10 @@ fn log_text(log: Log, trace: Hops) -> Text {
 }
 
 fn log_lines(hops: Hops) -> Text {
-  hops.map(((call, used)) => "{call.name} {if used { "used" } else { "unused" }}\n").join("")
+  hops.map(((call, used)) => "{call.sent} {if used { "used" } else { "unused" }}\n").join("")
 }
 
-fn calls(hops: Hops) -> Calls { hops.map(((call, used)) => (call.name.upper_ascii(), used)) }
+fn calls(hops: Hops) -> Calls { hops.map(((call, used)) => (call.sent.upper_ascii(), used)) }
 
 fn spelled(hops: [(Text, Bool)]) -> Text {
   hops.map(((call, used)) => call + if used { "*" } else { "" }).join(",")
@@ -137,7 +143,7 @@ pub fn exit_code_of(mails: [Sent?]) -> Int {
 }
 
 // This is the report with --bbs. It's the same without it, if no message has a block.
-pub fn report_of(mails: [Sent?]) -> Text {
+pub fn report_of(mails: [Sent?], is_brief: Bool) -> Text {
   var bulletins = List<Int>(), others = "", other_count = 0
   for at, mail in mails {
     if mail is some(sent) {
@@ -159,7 +165,7 @@ pub fn report_of(mails: [Sent?]) -> Text {
     id = copies[0].1.id
     report += "Bulletin {id.number} from {id.station}: {copies.size.with_noun("copy", "copies")}\n"
     report += arrivals(copies)
-      + paths(copies)
+      + paths(copies, is_brief)
       + delays(copies)
       + texts(copies)
       + unread(copies)
@@ -240,22 +246,51 @@ fn disagrees(sent: Sent) -> Bool {
   Set.of(paths_of(sent).map(hops => spelled(hops.filter(hop => hop.1)))).size > 1
 }
 
-fn paths(copies: [(Int, Sent)]) -> Text {
-  var seen = List<Calls>()
-  for (_, sent) in copies {
-    for path in paths_of(sent) { seen.push_unique(path) }
+fn is_unused_alias(hop: (Text, Bool)) -> Bool {
+  not hop.1 and Call.all.any(call => call.is_alias and call.sent.upper_ascii() == hop.0)
+}
+
+fn brief(hops: Calls) -> Calls {
+  needs_aliases = is_void(hops) and not is_void(hops.filter(hop => not is_unused_alias(hop)))
+  var kept = Calls()
+  for at, hop in hops {
+    is_needed = needs_aliases and hops[at..].any(later => later.1)
+    if is_needed or not is_unused_alias(hop) { kept.push(hop) }
   }
 
-  var section = if seen.size > 0 { "  Paths:\n" } else { "" }
-  for path in seen {
-    is_confirmed = copies.any(((_, sent)) => {
-      paths_of(sent).has(path)
-        and not (paths_of(sent).any(hops => is_void(hops)) or disagrees(sent) or is_damaged(sent))
-    })
+  kept
+}
 
-    word = if is_void(path) { "void" } else if is_confirmed { "confirmed" } else { "unconfirmed" }
-    listed_by = naming(copies, sent => paths_of(sent).has(path))
-    section += "    {word.pad_end(13)}{spelled(path)} ({listed_by})\n"
+fn label_of(path: Calls, is_brief: Bool) -> Text {
+  hops = if is_brief { brief(path) } else { path }
+  if hops.is_empty() { "direct" } else { spelled(hops) }
+}
+
+fn is_confirmed(copies: [(Int, Sent)], path: Calls) -> Bool {
+  copies.any(((_, sent)) => {
+    paths_of(sent).has(path)
+      and not (paths_of(sent).any(hops => is_void(hops)) or disagrees(sent) or is_damaged(sent))
+  })
+}
+
+fn paths(copies: [(Int, Sent)], is_brief: Bool) -> Text {
+  all_paths = copies.flat_map(((_, sent)) => paths_of(sent))
+  var labels = List<Text>()
+  for path in all_paths { labels.push_unique(label_of(path, is_brief)) }
+
+  var section = if labels.size > 0 { "  Paths:\n" } else { "" }
+  for label in labels {
+    sharing = all_paths.filter(path => label_of(path, is_brief) == label)
+    word = if sharing.any(path => is_void(path)) {
+      "void"
+    } else if sharing.any(path => is_confirmed(copies, path)) {
+      "confirmed"
+    } else {
+      "unconfirmed"
+    }
+
+    listed_by = naming(copies, sent => paths_of(sent).any(path => sharing.has(path)))
+    section += "    {word.pad_end(13)}{label} ({listed_by})\n"
   }
 
   section
