@@ -93,3 +93,23 @@ test "$(grep -c '^    unconfirmed ' out)" = 9999
 test "$(grep -c '^    | ' out)" = 1
 grep -qx '  Slowest leg: W1AW to N499999, 541759 min (message 100001)' out
 grep -qx '  Clock runs backward: message 100001' out
+
+# Many copies share a line once their aliases are left out, and as many have a line each. The last
+# has a very long hop log, which only its aliases make void.
+awk 'function head() { printf "From gw Tue Jan  5 15:00:00 2027\nSubject: Bulletin 1 de W1AW\n" }
+BEGIN {
+  for (i = 1; i <= 100000; i++) {
+    head(); printf "X-Gateway-Trace: K1ABC*,WIDE%d-%d,TRACE%d\n\nSame\n\n", i % 10, i / 10 % 10, i / 100 % 10
+    head(); printf "X-Gateway-Trace: K%d*,RELAY\n\nSame\n\n", i
+  }
+  head(); printf "Content-Type: multipart/mixed; boundary=b\n\n--b\n\nSame\n"
+  printf "--b\nContent-Type: text/x-hop-log\n\n"
+  for (i = 1; i <= 500000; i++) print (i == 250001 ? "K1ABC used" : "WIDE2-1 unused")
+  print "--b--"
+}' > aliases.mbox
+
+"$PROGRAM" --brief aliases.mbox > out
+test "$(tail -n 1 out)" = '200,001 messages: 200,001 copies of 1 bulletin, 0 unreadable'
+test "$(grep -c '^    confirmed ' out)" = 100001
+test "$(grep -F '    confirmed    K1ABC* (messages 1, 3, ' out | tr ',' '\n' | grep -c .)" = 100000
+test "$(grep '^    void ' out | tr ',' '\n' | grep -c WIDE)" = 250000
