@@ -136,6 +136,15 @@ pub fn distinct_paths(copies: [BulletinCopy], is_brief: Bool) -> Map<RelayPath, 
       == any found in copies { lists(found, path, is_brief) and found.evidence.is_sound() }
   }
 
+  // A void path is never on a line that says otherwise, however it's shown, and no other is called
+  // void.
+  claim every found in copies {
+    every whole in found.evidence.paths {
+      result.get(shown(whole, is_brief)) is some(listing)
+        and (listing.standing == :void) == lists_used_after_unused(whole.hops)
+    }
+  }
+
   confirmed = confirmed_paths(copies, is_brief)
   var paths = Map<RelayPath, Listing>()
   for done, found in copies {

@@ -39,9 +39,24 @@ pub fn RelayPath.used_hops(self) -> List<Hop> {
   @hops.filter(hop => hop.is_used)
 }
 
+spec fn lasting_hops(hops: [Hop]) -> [Hop] {
+  hops.filter(hop => hop.is_used or not is_alias(hop.call))
+}
+
 // The path without its unused aliases. If they're all that makes it void, those before its last
 // used hop stay, or it would pass for a real route.
 pub fn RelayPath.brief(self) -> RelayPath {
+  // It never hides that a path is void, or makes one look so.
+  claim lists_used_after_unused(result.hops) == lists_used_after_unused(@hops)
+
+  // Every used hop stays, and so does every station that didn't relay, in order.
+  claim lasting_hops(result.hops) == lasting_hops(@hops)
+
+  // No unused alias stays unless it's needed to keep the path void.
+  claim if lists_used_after_unused(lasting_hops(@hops)) == lists_used_after_unused(@hops) {
+    result.hops == lasting_hops(@hops)
+  }
+
   shortest = RelayPath { hops: without_unused_aliases(@hops) }
   if shortest.is_void() or not @is_void() { return shortest }
 
