@@ -7,6 +7,7 @@ and any copies whose text differs.
     stet build                    # writes tmp/main
     tmp/main examples/net.mbox    # or - for standard input
     tmp/main --bbs net.mbox       # also reads packet bulletin boards' routing lines
+    tmp/main --brief net.mbox     # lists a route once, whatever aliases were left over
 
 ```text
 Bulletin 42 from W1AW: 3 copies
@@ -54,6 +55,24 @@ blank or another version of the body, it's named at the end of the record, to be
 These formats are our own choice, and haven't met a real export. Try them on one before you rely on
 the report. NOTES.md has the finer rules.
 
+## Brief paths
+
+Senders ask for relays by aliases, and the unused ones stay in the trace. `--brief` leaves those out
+of the paths listed, so that `K1ABC*`, `K1ABC*,WIDE2-1` and `K1ABC*,WIDE1-1,WIDE2-2` share a line:
+
+```text
+    confirmed    K1ABC* (messages 1, 3, 4)
+    confirmed    direct (message 2)
+    void         WIDE1-1,K1ABC* (message 5)
+```
+
+An alias is `WIDE`, `TRACE` or `RELAY`, then perhaps one digit, then perhaps `-` and one digit. A used
+one stays, and so does any other unused hop. A shared line is confirmed if any of its paths is. If
+nothing is left of a path, it's `direct`: the gateway heard that copy with no relay.
+
+A path that's void only because of its aliases keeps those before its last used hop, so that it can't
+pass for a real route. The option changes no other line and no exit code, with or without `--bbs`.
+
 ## Packet bulletin boards
 
 Each board adds a line above the text, newest first:
@@ -87,7 +106,11 @@ These are proved, for any messages once they've been parsed:
   tie, the first in the mailbox is named.
 - Each message that was found is in exactly one bulletin's group or in the unreadable list.
 - A bulletin's paths are exactly those that its copies list, each once. Beside each are all the
-  messages that list it, once each and in order, and no other.
+  messages that list it, once each and in order, and no other. With `--brief`, that holds of the
+  shortened paths, and one is confirmed exactly when a path that was shortened to it is.
+- Shortening a path keeps every hop but its unused aliases, in order, and drops all of those unless
+  the path would stop being void. Its line says void exactly when the whole path is. Which calls are
+  aliases, and which of them such a void path keeps, are only tested.
 - A text is the common one exactly when it has more copies than every other. Each other text is
   listed once, as differing, and the common one never is. Under each text are all the messages that
   have it, and no other.
@@ -118,11 +141,12 @@ The rest is only tested: reading ids, hops and times from a message, printing th
 exit code. The whole report and the exit code are compared with a plain model on generated mailboxes,
 which have eight texts, up to three hop logs and three other files in a message, damaged traces and
 hop logs, and separator lines with no date or with a byte order mark. With `--bbs` they also have
-blocks of up to four routing lines, some damaged. Generated noisy texts in many charsets are checked
-to be the same below a readable block as without one. Each part of a generated MIME tree is looked
-for in the report, and blank parts are sent in every transfer encoding. Sample messages are also cut
-at every byte, with and without another message after them. The proofs cover the calls that return,
-and don't rule out a crash.
+blocks of up to four routing lines, some damaged. Each is run with `--brief` too, which is checked to
+change only the lines that list paths. Generated noisy texts in many charsets are checked to be the
+same below a readable block as without one. Each part of a generated MIME tree is looked for in the
+report, and blank parts are sent in every transfer encoding. Sample messages are also cut at every
+byte, with and without another message after them. The proofs cover the calls that return, and don't
+rule out a crash.
 
 ## Limits
 
