@@ -97,56 +97,54 @@ the last line.
 
 ## What's proved, and what's tested
 
-These are proved, for any messages once they've been parsed:
+The proofs are mostly about how copies are merged, and take what was read from each message as given.
+**Reading is only tested:** finding a message's number, station, arrival, hops and routing lines, and
+choosing and decoding the parts that make up its text. So a hop or a part that's overlooked can still
+give a wrongly confirmed path, or hide a difference. REVIEWS.md has such cases. Printing the report and
+the exit code are only tested too, and the proofs don't rule out a crash.
+
+These are proved:
 
 - A path is void exactly when it lists a used hop after an unused one, and a void path is never
-  confirmed. A path is confirmed exactly as described above.
-- Two copies are grouped together exactly when their numbers and stations match after case folding.
-- A bulletin's earliest arrival is one of its copies' arrivals, and none of them is earlier. In a
-  tie, the first in the mailbox is named.
-- Each message that was found is in exactly one bulletin's group or in the unreadable list.
-- A bulletin's paths are exactly those that its copies list, each once. Beside each are all the
-  messages that list it, once each and in order, and no other. With `--brief`, that holds of the
-  shortened paths, and one is confirmed exactly when a path that was shortened to it is.
-- Shortening a path keeps every hop but its unused aliases, in order, and drops all of those unless
-  the path would stop being void. Its line says void exactly when the whole path is. Which calls are
-  aliases, and which of them such a void path keeps, are only tested.
-- A text is the common one exactly when it has more copies than every other. Each other text is
-  listed once, as differing, and the common one never is. Under each text are all the messages that
-  have it, and no other.
-- A bulletin's unread parts have exactly the names that its copies gave, each once. Beside each are all
-  the messages that have it, once each and in order, and no other. Finding those parts is only tested.
+  confirmed. Any other is confirmed exactly when it meets the rule at the top of this page.
+- Two copies share a record exactly when their numbers and stations match after case folding.
+- A record's earliest arrival is one of its copies' arrivals, and none of them is earlier. In a tie,
+  the first in the mailbox is named.
+- Each message that was found is in exactly one record or in the unreadable list.
+- A record has each of its copies' paths, texts and names of unread parts once, and no others. Beside
+  each are just the messages that have it, once each and in order.
+- A text is the common one exactly when it has more copies than every other. All the others are
+  listed as differing.
+- Tidying a text for comparison changes only white space. If a part has a `�`, the bytes that were sent
+  are compared too, apart from white space. Which white space is ignored is only tested.
+- When messages that ran together in the mailbox are split apart, no byte is lost, and each piece
+  counts as one message. Recognizing where a message begins, and that one is cut short, are only tested.
+
+With `--brief`:
+
+- A path loses its unused aliases, and keeps its other hops in order. It keeps an unused alias only if
+  it would stop being void without them. Which calls are aliases, and which of them such a path keeps,
+  are only tested.
+- Paths that are shortened alike share one line, which names just their copies. It's void exactly when
+  the full paths are, and confirmed exactly when one of them is.
+
+With `--bbs`:
+
+- A message has the same number, station and arrival as without the option, or is unreadable for the
+  same reason.
 - A readable block's hops are its calls in order, all used, less the first if that's the bulletin's own
-  station. Its legs are exactly its pairs of adjacent lines with known times. Reading the lines from
-  the bottom up, the order of the legs, and adding these to the copy are only tested.
-- The slowest leg is a leg of the copy that's named, doesn't end before it starts, and is as long as
-  any. In a tie it's the first of the first such copy. There's one unless every leg runs backward.
+  station. Its legs are exactly its pairs of adjacent lines with known times. Reading it from the
+  bottom up, the order of its legs, and leaving it out of the text are only tested.
+- The slowest leg belongs to the copy that's named, and no leg is longer. In a tie it's the first such
+  leg of the first such copy. It never runs backward, and there's one whenever some leg doesn't.
 
-These steps that come before those are proved too:
-
-- **Splitting.** extra/mbox splits the mailbox first, and misses some separators, such as
-  `From MAILER-DAEMON` with no date, or one after a byte order mark or in the middle of a line. Each of
-  its messages is cut again wherever our test finds one, and nowhere else. No byte is lost in that
-  cutting, and each cut adds one message to the count. That test itself, the first split, the file's
-  first line, dropping the marks, noticing that a message is cut short and undoing `>From ` are only
-  tested.
-- **Evening out a text** and joining its parts change nothing but white space. A part in which
-  decoding left a `�` keeps the bytes that were sent as well, again apart from white space. Which
-  white space counts, which parts make up the text, decoding them and leaving out a block are only
-  tested.
-- **Reading a message** with `--bbs` gives the same number, station and arrival as without it, or the
-  same reason why it's unreadable.
-
-The rest is only tested: reading ids, hops and times from a message, printing the report, and the
-exit code. The whole report and the exit code are compared with a plain model on generated mailboxes,
-which have eight texts, up to three hop logs and three other files in a message, damaged traces and
-hop logs, and separator lines with no date or with a byte order mark. With `--bbs` they also have
-blocks of up to four routing lines, some damaged. Each is run with `--brief` too, which is checked to
-change only the lines that list paths. Generated noisy texts in many charsets are checked to be the
-same below a readable block as without one. Each part of a generated MIME tree is looked for in the
-report, and blank parts are sent in every transfer encoding. Sample messages are also cut at every
-byte, with and without another message after them. The proofs cover the calls that return, and don't
-rule out a crash.
+The tests compare the whole report and the exit code with a simple model, on generated mailboxes. Those
+have eight texts, up to three hop logs and three other files in a message, damaged traces and hop logs,
+and separator lines with no date or with a byte order mark. With `--bbs` they also have blocks of up to
+four routing lines, some damaged. Each is run with `--brief` too, to check that it changes only the
+lines that list paths. Other tests look for each part of a generated MIME message in the report, send
+blank parts in every transfer encoding, and check that a readable block doesn't change a noisy text in
+many charsets. Sample messages are also cut at every byte, with and without another message after them.
 
 ## Limits
 
