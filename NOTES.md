@@ -1,10 +1,5 @@
 # Notes
 
-## Open questions
-- **How should `--brief` show a path that's void only because of an alias,** such as `WIDE1-1,K1ABC*`?
-  Without the alias it would be `K1ABC*`, and could share a confirmed line, which rule 1 forbids. So
-  we keep the aliases before its last used hop, and it has a `void` line of its own.
-
 ## Rules that must always hold
 1. A path that lists a used hop after an unused one is void, and is never a confirmed route.
 2. Two copies share a record only when their bulletin numbers and station calls match exactly after
@@ -126,7 +121,7 @@
   digit, and nothing more. A path is shown without its unused aliases, and as `direct` if nothing is
   left. Its copy still has a path.
 - A void path stays void. If only aliases make it so, those before its last used hop stay, so
-  `WIDE1-1,K1ABC*,WIDE2-1` is shown as `WIDE1-1,K1ABC*`. But `W3QRS,WIDE1-1,K1ABC*` is shown as
-  `W3QRS,K1ABC*`, which is still void.
+  `WIDE1-1,K1ABC*,WIDE2-1` is shown as `WIDE1-1,K1ABC*`, on a `void` line of its own. But
+  `W3QRS,WIDE1-1,K1ABC*` is shown as `W3QRS,K1ABC*`, which is still void.
 - Paths that are shown alike share a line, where the first of them would have gone. It names each of
   their copies once, in order, and is confirmed if any of them is.
