@@ -817,3 +817,33 @@ test "--brief changes only the lines that list paths" (mails: List<model.Sent?>,
     expect brief.exit_code == whole.exit_code and brief.stderr == whole.stderr
   })
 }
+
+// Its hop log says "N2XYZ unused" and "K1ABC used".
+const body_with_log =
+  "Shelter open.\nbegin 644 hops.log\n83C)865H@=6YU<V5D\"DLQ04)#('5S960*\n`\nend"
+
+// The report on three copies that each have that body, and the trace K1ABC*.
+const void_log_report = """
+  Bulletin 42 from W1AW: 3 copies
+    Earliest arrival: 2027-01-05T15:00:00Z (message 1)
+    Paths:
+      unconfirmed  K1ABC* (messages 1, 2, 3)
+      void         N2XYZ,K1ABC* (messages 1, 2, 3)
+    Text (messages 1, 2, 3):
+      | Shelter open.
+
+  3 messages: 3 copies of 1 bulletin, 0 unreadable
+  """
+
+// A copy for each of `rests`, which begins with more of its header.
+fn copies_of(rests: [Text]) -> Text { rests.map(rest => stored_at("15:00", rest)).join("") }
+
+test "a body that has a name and a uuencoded file is compared once" with scenarios {
+  names = [
+    "Content-Disposition: inline; filename=b.txt\n",
+    "Content-Type: text/plain; name=b.txt\n",
+    "",
+  ]
+  rests = names.map(name => "X-Gateway-Trace: K1ABC*\n{name}\n{body_with_log}")
+  expect_report(copies_of(rests), void_log_report)
+}
