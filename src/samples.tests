@@ -38,10 +38,14 @@ pub fn encoded(bytes: [u8], transfer: Transfer) -> Text {
     :identity => ("8bit", bytes.utf8_lossy())
     :base64 => ("base64", bytes.chunks(57).map(line => codec.base64(line)).join("\n"))
     :quoted_printable => ("quoted-printable", bytes.map(byte => quoted(byte)).join("=\n"))
-    :uuencode => ("x-uuencode", "begin 644 x\n{bytes.chunks(3).map(uuencoded).join("")}`\nend")
+    :uuencode => ("x-uuencode", uuencoded_file("x", bytes))
   }
 
   "Content-Transfer-Encoding: {name}\n\n{body}"
+}
+
+pub fn uuencoded_file(name: Str, bytes: [u8]) -> Text {
+  "begin 644 {name}\n{bytes.chunks(3).map(uuencoded).join("")}`\nend"
 }
 
 fn quoted(byte: u8) -> Text { "={byte.hex(2).upper_ascii()}" }
