@@ -847,3 +847,34 @@ test "a body that has a name and a uuencoded file is compared once" with scenari
   rests = names.map(name => "X-Gateway-Trace: K1ABC*\n{name}\n{body_with_log}")
   expect_report(copies_of(rests), void_log_report)
 }
+
+test "a file among a body's versions is compared after the body" with scenarios {
+  supplies = "Content-Type: text/plain; name=supplies.txt\n\nBring cots."
+  inline = "Content-Type: text/plain\nContent-Disposition: inline; filename=supplies.txt\n\n"
+  rests = [
+    (150, supplies),
+    (15, supplies),
+    (150, "{inline}Bring cots."),
+    (150, "Content-Type: text/csv; name=supplies.csv\n\ncots,40"),
+  ].map(((count, part)) => {
+    multipart("alternative", ["Content-Type: text/plain\n\nShelter open, {count} beds.", part])
+  })
+
+  report = """
+    Bulletin 42 from W1AW: 4 copies
+      Earliest arrival: 2027-01-05T15:00:00Z (message 1)
+      No path: messages 1, 2, 3, 4
+      Text (messages 1, 3):
+        | Shelter open, 150 beds.
+        | Bring cots.
+      Differing text (message 2):
+        | Shelter open, 15 beds.
+        | Bring cots.
+      Differing text (message 4):
+        | Shelter open, 150 beds.
+        | cots,40
+
+    4 messages: 4 copies of 1 bulletin, 0 unreadable
+    """
+  expect_report(copies_of(rests), report)
+}
