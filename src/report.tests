@@ -20,20 +20,24 @@ fn unread_in(rest: Str) -> List<Text> {
 
 // Each part gets a mark of its own in place of the @, so that it can be found in the report.
 // `label` is how the report would name it, and is empty for a kind that's never named.
-table Kind  | header: Str                                 | label: Str {
-  plain     | "Content-Type: text/plain"                  | ""
-  html      | "Content-Type: text/html"                   | ""
-  enriched  | "Content-Type: text/enriched"               | ""
-  text_file | "Content-Type: text/plain; name=@.txt"      | ""
-  csv_file  | "Content-Type: text/csv; name=@.csv"        | "@.csv"
-  txt_file  | "Content-Type: application/octet-stream; name=@.txt" | "@.txt"
-  pdf_file  | "Content-Type: application/pdf; name=@.pdf" | "@.pdf"
-  attached  | "Content-Type: audio/x-@\nContent-Disposition: attachment" | "audio/x-@"
-  logo      | "Content-Type: image/x-@"                   | "image/x-@"
-  wrapped   | "Content-Type: message/rfc822; name=@.eml"  | "@.eml"
-  typed_log | "Content-Type: text/x-hop-log"              | ""
-  named_log | "Content-Type: text/plain; name=hops-1.log" | ""
+table Kind      | header: Str                                 | label: Str {
+  plain         | "Content-Type: text/plain"                  | ""
+  html          | "Content-Type: text/html"                   | ""
+  enriched      | "Content-Type: text/enriched"               | ""
+  text_file     | "Content-Type: text/plain; name=@.txt"      | ""
+  html_file     | "Content-Type: text/html; name=@.html"      | ""
+  csv_file      | "Content-Type: text/csv; name=@.csv"        | ""
+  txt_file      | "Content-Type: application/octet-stream; name=@.txt" | ""
+  attached_text | "Content-Disposition: attachment"           | ""
+  pdf_file      | "Content-Type: application/pdf; name=@.pdf" | "@.pdf"
+  attached      | "Content-Type: audio/x-@\nContent-Disposition: attachment" | "audio/x-@"
+  logo          | "Content-Type: image/x-@"                   | "image/x-@"
+  wrapped       | "Content-Type: message/rfc822; name=@.eml"  | "@.eml"
+  typed_log     | "Content-Type: text/x-hop-log"              | ""
+  named_log     | "Content-Type: text/plain; name=hops-1.log" | ""
 }
+
+fn Kind.is_file(self) -> Bool { self is not :plain | :html | :enriched | :logo }
 
 type Grouping = mixed | alternative | related
 type Branches = List<Tree> where it.size <= 4
@@ -84,11 +88,16 @@ fn expect_nothing_overlooked(tree: Tree) {
   expect report.ends_with("0 unreadable\n")
 
   text = lines_after("    | ", report)
+  expect Set.of(text).size == text.size
+
   var unread = List<Text>()
   for leaf in leaves {
     is_compared = text.has("{leaf.mark} used")
     is_logged = report.contains("  {leaf.mark.upper_ascii()}* (")
-    rivals = leaves.filter(other => leaf.rivals.any(start => other.mark.starts_with(start)))
+    rivals = leaves.filter(other => {
+      not other.kind.is_file() and leaf.rivals.any(start => other.mark.starts_with(start))
+    })
+
     has_compared_rival = rivals.any(other => text.has("{other.mark} used"))
     is_version = match leaf.kind {
       :plain | :html => has_compared_rival
