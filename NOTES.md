@@ -17,6 +17,7 @@
    other difference.
 10. `--bbs` never changes which record a message lands in, whether it's unreadable, or any arrival.
 11. `--brief` changes only the lines that list paths, and never the exit code.
+12. No file, whole or damaged, hides the words of the body.
 
 ## Other rules
 - The formats in README.md are our own choice, and they stand.
@@ -67,8 +68,11 @@
 - A record ends with a `Not read:` line for each distinct name of a part that isn't read, in the
   order that its copies first have them. The name is the file's exactly as spelled, with any folders,
   or else the part's type. These lines change no path's standing, no text and no exit code.
-- A part of a `multipart/alternative` is another version of the body, whatever its type, if text in
-  another of them is compared. But one that has a file name or is marked as an attachment is a file.
+- A part of a `multipart/alternative` is another version of the body, whatever its type, if another
+  version's text is compared. But one that has a file name or is marked as an attachment is a file,
+  and has no say in which version that is. If it's text, it's compared as any attached text is.
+- Elsewhere, plain text or HTML that has a name is a body like any other if it's alone or the first
+  part of its multipart, not counting blank parts and hop logs. A later one is a file.
 - An unquoted line that begins `From ` begins a message if the rest of it has a time and a year, is
   just an address or `MAILER-DAEMON`, is empty or begins with a lone dash. Any other does if the lines
   right below it are header fields, and one is `Return-Path`, `Received`, `Message-ID`, `Date`, `From`,

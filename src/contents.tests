@@ -24,15 +24,30 @@ fn body_of(passages: [Passage]) -> Text {
     .join("")
 }
 
-// Puts a part alone, and before and after other texts.
+// Puts a part alone, or first among other texts. Any later part that has a name is a file.
 fn places_for(part: Str) -> List<Text> {
   others = ["\nSee below.", file("text/plain", "notes.txt", "Noon.")]
   [
     part,
     multipart("mixed", [part, others[0], others[1]]),
-    multipart("mixed", [others[1], others[0], part]),
+    multipart("mixed", ["\n", file("text/plain", "hops.log", "A used"), part, others[1]]),
     multipart("related", [part, others[0]]),
   ]
+}
+
+test "a multipart's main part is in the body, and so is other text that's no file or resource" {
+  one = "Content-Type: text/plain; name=1.txt\n\n1"
+  (two, three) = ("Content-ID: <b>\n\n2", "\n3")
+  picture = "Content-Type: image/png\n\nPNG"
+  (part, text) = each(
+    (multipart("mixed", [one, two, three]), "123-"),
+    (multipart("mixed", [two, one, three]), "23-1"),
+    (multipart("related", [one, two, three]), "1-23"),
+    (multipart("related; start=\"<b>\"", [one, two, three]), "2-13"),
+    (multipart("related", [picture, one, two]), "12-"),
+  )
+  found = contents_of(multipart("mixed", [file("text/plain", "a.txt", "-"), part]))
+  expect found.wording.text.replace("\n", "") == text
 }
 
 test "a body is read the same way with a name as without" (

@@ -11,10 +11,17 @@ fn name_in(part: Part, field: Str, parameter: Str) -> Text? {
   if name.is_blank() { none } else { name }
 }
 
-// Whether it has a name, or is marked as an attachment.
-pub fn is_file(part: Part) -> Bool {
-  disposition = part.headers.get("Content-Disposition") else []
-  spelled_name(part) is not none or disposition.lower_ascii().starts_with("attachment")
+pub fn is_file(part: Part) -> Bool { spelled_name(part) is not none or is_attachment(part) }
+
+pub fn is_attachment(part: Part) -> Bool {
+  disposition = part.headers.get("Content-Disposition") else return false
+  disposition.cut(';').0.lower_ascii().contains("attachment")
+}
+
+// Many gateways label every file application/octet-stream, and a uuencoded one has only its name.
+pub fn is_text(part: Part) -> Bool {
+  part.headers.content_type().starts_with("text/")
+    or (part.headers.file_name() else "").lower_ascii().ends_with(".txt")
 }
 
 // Undoes the transfer encoding, or returns none if that's damaged or unknown. A body that's blank
