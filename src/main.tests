@@ -1,7 +1,7 @@
 // These tests run the real main on a simulated machine.
 import server/scenarios { CommandResult, run_command, start_command }
 import ./model
-import ./samples { file, multipart }
+import ./samples { Transfer, encoded, file, multipart }
 
 const separator = "From gateway@example.org Tue Jan  5 15:00:00 2027\n"
 
@@ -877,4 +877,44 @@ test "a file among a body's versions is compared after the body" with scenarios 
     4 messages: 4 copies of 1 bulletin, 0 unreadable
     """
   expect_report(copies_of(rests), report)
+}
+
+test "a uuencoded hop log is found in a body that has a transfer encoding" with scenarios {
+  rests = [
+    "\n{body_with_log}",
+    "Content-Transfer-Encoding: quoted-printable\n\n{body_with_log.replace("=", "=3D")}",
+    encoded("{body_with_log}\n", :base64),
+  ]
+  expect_report(copies_of(rests.map(rest => "X-Gateway-Trace: K1ABC*\n{rest}")), void_log_report)
+}
+
+test "a named body in any transfer encoding has its block and its hop log" with scenarios {
+  body = "R:270105/1410Z @:K1ABC.#CT.USA.NOAM\nR:270105/1400Z @:W1AW.#CT.USA.NOAM\n\n"
+    + "Shelter open.\nbegin 644 hops.log\n:2S%!0D,@=7-E9`I7241%,BTQ('5N=7-E9`H`\n`\nend"
+  rests = [
+    "Content-Disposition: inline; filename=b.txt\n\n{body}",
+    "Content-Type: text/plain; name=b.txt\n{encoded(body, each(Transfer.all))}",
+    "\n{body}",
+  ]
+  report = """
+    Bulletin 42 from W1AW: 3 copies
+      Earliest arrival: 2027-01-05T15:00:00Z (message 1)
+      Paths:
+        confirmed    K1ABC* (messages 1, 2, 3)
+      Slowest leg: W1AW to K1ABC, 10 min (message 1)
+      Text (messages 1, 2, 3):
+        | Shelter open.
+
+    3 messages: 3 copies of 1 bulletin, 0 unreadable
+    """
+  expect_report(copies_of(rests), report, args: "--bbs {with_brief}")
+}
+
+test "a UTF-16 body is the same text in quoted-printable as in base64" with scenarios {
+  rests = ["quoted-printable\n\nO=00K=00=", "base64\n\nTwBLAA=="].map(
+    rest => "Content-Type: text/plain; charset=utf-16le\nContent-Transfer-Encoding: {rest}"
+  )
+  with_mailbox(copies_of(rests).replace("\n", each("\n", "\r\n")), () => {
+    expect run_command("net.mbox").stdout.contains("  Text (messages 1, 2):\n    | OK\n\n")
+  })
 }
