@@ -1,4 +1,6 @@
-import ./samples { file, multipart, uuencoded_file }
+import ./audit { Audit }
+import ./mailbox
+import ./samples { Transfer, encoded, file, multipart, uuencoded_file }
 
 // `message` is a header, a blank line and a body.
 fn contents_of(message: Str, reads_blocks: Bool = false) -> Contents {
@@ -59,6 +61,49 @@ test "a body is read the same way with a name as without" (
     named = places_for("{name}\n\n{body}")
     for at, unnamed in places_for("Content-Type: text/plain\n\n{body}") {
       expect contents_of(named[at], reads_blocks) == contents_of(unnamed, reads_blocks)
+    }
+  }
+}
+
+// The report is written from the audit alone. This one has a copy with `rest` after its subject.
+fn audit_of(rest: Str, reads_blocks: Bool) -> Audit {
+  mail = "From gw@net\nSubject: Bulletin 1 de W1AW\n{rest}\n"
+  var unread: List<u8>? = copy mail.bytes
+  mailbox.read(() => unread.take(), reads_blocks)
+}
+
+fn multiparts_with(part: Str) -> List<Text> {
+  others = ["Content-Type: text/html\n\n<p>15 beds", "\n15 beds"]
+  places_for(part)[1..] + others.map(other => multipart("alternative", [part, other]))
+}
+
+table Charset | parameter: Str {
+  unnamed     | ""
+  latin_1     | "; charset=iso-8859-1"
+  utf_16      | "; charset=utf-16le"
+}
+
+test "a plain body is read the same way in every transfer encoding" (
+  passages: List<Passage>,
+  charset: Charset,
+  has_crlf: Bool,
+  reads_blocks: Bool,
+) {
+  header = "Content-Type: text/plain{charset.parameter}\n"
+  body = body_of(passages).replace("\n", if has_crlf { "\r\n" } else { "\n" })
+  for transfer in Transfer.all {
+    // A message's last line needs its ending, which mustn't become part of the body.
+    alone = header + encoded(body, transfer) + match transfer {
+      :identity => ""
+      :quoted_printable => "=\n"
+      :base64 | :uuencode => "\n"
+    }
+
+    expect audit_of(alone, reads_blocks) == audit_of("{header}\n{body}", reads_blocks)
+
+    as_it_stands = multiparts_with("{header}\n{body}")
+    for at, rest in multiparts_with(header + encoded(body, transfer)) {
+      expect audit_of("{rest}\n", reads_blocks) == audit_of("{as_it_stands[at]}\n", reads_blocks)
     }
   }
 }
