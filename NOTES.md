@@ -18,6 +18,7 @@
 10. `--bbs` never changes which record a message lands in, whether it's unreadable, or any arrival.
 11. `--brief` changes only the lines that list paths, and never the exit code.
 12. No file, whole or damaged, hides the words of the body.
+13. Sending a plain body in another transfer encoding never changes the report.
 
 ## Other rules
 - The formats in README.md are our own choice, and they stand.
@@ -42,6 +43,7 @@
   message makes its copy unreadable too, even if it's only an unencoded line of spaces.
 - A message is cut short, and so unreadable, if no blank line follows its header or its last line has
   no ending. That includes the last message of a file that doesn't end with a line ending.
+- One blank line at the end of a message belongs to the mailbox, and isn't part of its body.
 - A damaged trace or hop log gives no path, but its copy still counts for arrival and text. One that
   lists no hops gives no path either, and isn't damage.
 - `via AX25` in a `Received` header counts just as `with AX25` does, and a header that says both is

@@ -14,8 +14,11 @@ pub data Contents { evidence: Evidence, wording: Wording, unread: List<Text>, le
 
 // `station` is the bulletin's own, and `reads_blocks` is whether to look for routing lines.
 pub fn read(root: Part, station: Str, reads_blocks: Bool) -> Contents {
+  var carriers = layout.Carriers()
+  layout.find_carriers(root, edit carriers)
+
   var hop_logs = List<Part>(), texts = List<Leaf>(), unread = List<Text>()
-  for leaf in take layout.leaves_of(root) {
+  for leaf in take layout.leaves_of(root, carriers) {
     if leaf.role == :hop_log {
       hop_logs.push(leaf.part)
     } else if parts.is_text(leaf.part) {

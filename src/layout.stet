@@ -14,9 +14,25 @@ pub data Leaf {
   is_below_file: Bool = false,  // whether it's the rest of a body, after a uuencoded file
 }
 
-pub fn leaves_of(part: Part) -> List<Leaf> {
-  if not has_parts(part) { return leaves_of_single(part, may_be_body: true) }
-  if part.headers.content_type() == "multipart/alternative" { return one_version_of(part) }
+// The plain parts that may have uuencoded files in them, by where each starts, with their transfer
+// encodings undone. Their leaves borrow these bytes.
+pub type Carriers = Map<Size, List<u8>>
+
+pub fn find_carriers(part: Part, edit carriers: Carriers) {
+  if has_parts(part) {
+    for inner in part.parts { find_carriers(inner, edit carriers) }
+  } else if part.headers.content_type() == "text/plain"
+      and parts.decoded(part) is some(bytes)
+      and bytes.contains("begin ") {
+    carriers[part.start] = bytes
+  }
+}
+
+pub fn leaves_of(part: Part, carriers: Carriers) -> List<Leaf> {
+  if not has_parts(part) { return leaves_of_single(part, carriers, may_be_body: true) }
+  if part.headers.content_type() == "multipart/alternative" {
+    return one_version_of(part, carriers)
+  }
 
   // Apart from the main part, neither a file nor a resource of a multipart/related is in the body.
   main = main_part_of(part)
@@ -24,9 +40,10 @@ pub fn leaves_of(part: Part) -> List<Leaf> {
   var leaves = List<Leaf>()
   for at, inner in part.parts {
     if main is none or main == at or has_parts(inner) {
-      leaves.append(leaves_of(inner))
+      leaves.append(leaves_of(inner, carriers))
     } else {
-      leaves.append(leaves_of_single(inner, may_be_body: not (is_related or parts.is_file(inner))))
+      may_be_body = not (is_related or parts.is_file(inner))
+      leaves.append(leaves_of_single(inner, carriers, may_be_body))
     }
   }
 
@@ -35,20 +52,28 @@ pub fn leaves_of(part: Part) -> List<Leaf> {
 
 fn has_parts(part: Part) -> Bool { part.is_multipart and not part.parts.is_empty() }
 
-fn leaves_of_single(part: Part, may_be_body: Bool) -> List<Leaf> {
+fn leaves_of_single(part: Part, carriers: Carriers, may_be_body: Bool) -> List<Leaf> {
   if parts.is_blank(part) { return [] }
   whole = leaf_of(part, may_be_body)
+  bytes = carriers.get(part.start) else return [whole]
   if whole.role != :body { return [whole] }
 
   // A body comes in pieces if it has uuencoded files in it.
+  plain = Part { ..parts.with_body(part, bytes), body_start: 0, end: bytes.size }
   var leaves = List<Leaf>()
-  for piece in take part.body_parts("text/plain") {
-    is_below_file = piece.body_start > part.body_start
-    leaves.push(Leaf { part: piece, role: :body, is_file: whole.is_file, is_below_file })
+  for piece in plain.body_parts("text/plain") {
+    own = parts.with_body(part, bytes[piece.body_start..piece.end])
+    leaves.push(Leaf {
+      part: own,
+      role: :body,
+      is_file: whole.is_file,
+      is_below_file: piece.body_start > 0,
+    })
   }
 
-  for file in take part.attachments() {
-    if file.headers != part.headers { leaves.push(leaf_of(file, may_be_body: false)) }
+  for file in plain.attachments() {
+    own = Part { ..file, body: bytes[file.body_start..file.end], parts: [] }
+    if file.headers != plain.headers { leaves.push(leaf_of(own, may_be_body: false)) }
   }
 
   leaves.retain(leaf => not parts.is_blank(leaf.part))
@@ -94,8 +119,8 @@ const angles = ascii_set("<>")
 
 // Chooses the last version that has plain text, or else the last that has HTML. With neither, it
 // keeps each version that's text, or if none is, all of them. Files have no say, and are all kept.
-fn one_version_of(alternative: Part) -> List<Leaf> {
-  versions = alternative.parts.map(leaves_of)
+fn one_version_of(alternative: Part, carriers: Carriers) -> List<Leaf> {
+  versions = alternative.parts.map(version => leaves_of(version, carriers))
   chosen = last_with(versions, "text/plain") else last_with(versions, "text/html")
   has_text = versions.any(version => {
     version.any(leaf => not leaf.is_file and parts.is_text(leaf.part))

@@ -64,7 +64,7 @@ fn read_piece(piece: [u8], position: Int, reads_blocks: Bool) -> Reading {
   claim result.position() == position
 
   (separator, below) = piece.cut('\n')
-  mail = below else []
+  mail = without_closing_line(below else [])
   time = separators.time_on(separator)
   if not is_whole(piece) {
     message.unreadable(mime.Headers.parse(mail), :cut_short, position)
@@ -73,6 +73,12 @@ fn read_piece(piece: [u8], position: Int, reads_blocks: Bool) -> Reading {
   } else {
     message.read(mail, time, position, reads_blocks)  // Most messages need no copy.
   }
+}
+
+// The blank line after a message is the mailbox's own. In UTF-16 it would be half a character.
+fn without_closing_line(mail: [u8]) -> [u8] {
+  above = mail.strip_suffix("\r\n") else mail.strip_suffix("\n") else mail
+  if above.ends_with("\n") { above } else { mail }
 }
 
 // In a mailbox, every header has a blank line after it, and every line has its ending.

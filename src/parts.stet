@@ -31,12 +31,17 @@ pub fn decoded(part: Part) -> List<u8>? {
   part.decoded_body_strict() catch _ { return none }
 }
 
-// What the part would say if its decoded body were `bytes`.
-pub fn text_of(part: Part, bytes: [u8]) -> Text {
+// A part of the same type and charset, whose decoded body is `bytes`.
+pub fn with_body(part: Part, bytes: [u8]) -> Part {
+  from bytes
+
   content_type = part.headers.get("Content-Type") else []
   headers = Headers.parse(concat(["Content-Type: ", content_type, "\n\n"]))
-  Part { ..part, headers, body: bytes, parts: [] }.text_lossy()
+  Part { ..part, headers, body: bytes, parts: [] }
 }
+
+// What the part would say if its decoded body were `bytes`.
+pub fn text_of(part: Part, bytes: [u8]) -> Text { with_body(part, bytes).text_lossy() }
 
 // Whether it's only white space. A damaged part isn't blank, since it might have held anything.
 pub fn is_blank(part: Part) -> Bool {
