@@ -918,3 +918,56 @@ test "a UTF-16 body is the same text in quoted-printable as in base64" with scen
     expect run_command("net.mbox").stdout.contains("  Text (messages 1, 2):\n    | OK\n\n")
   })
 }
+
+test "words below a cut file are text, even if an end line follows" with scenarios {
+  cut_file = "begin 644 map.gif\nM1TE&.#EA{">'AX".repeat(13)}\n"
+  (many, few) =
+    ("{cut_file}\nShelter open, 150 beds.\nend", "{cut_file}\nShelter open, 15 beds.\nend")
+  report = """
+    Bulletin 42 from W1AW: 3 copies
+      Earliest arrival: 2027-01-05T15:00:00Z (message 1)
+      No path: messages 1, 2, 3
+      Text (messages 1, 3):
+        | Shelter open, 150 beds.
+        | end
+      Differing text (message 2):
+        | Shelter open, 15 beds.
+        | end
+      Not read: map.gif (messages 1, 2, 3)
+
+    3 messages: 3 copies of 1 bulletin, 0 unreadable
+    """
+  expect_report(copies_of(["\n{many}", "\n{few}", encoded("{many}\n", :base64)]), report)
+}
+
+test "a hop log that's cut off is unreadable, even at its first line" with scenarios {
+  first = "M3C)865H@=7-E9`I+,4%\"0R!U<V5D\"E<S45)3('5S960*2T(Q1$5&('5S960*"
+  second = "*5S%'5R!U<V5D\"@``"
+  (noisy_first, noisy_second) = (first.replace("3C", "3c"), second.replace("5S", "5s"))
+  rests = ["{noisy_first}\n{second}", "{first}\n{noisy_second}"].map(
+    lines => "X-Gateway-Trace: K1ABC*\n\nShelter open.\nbegin 644 hops.log\n{lines}\n`\nend"
+  )
+  report = """
+    Bulletin 42 from W1AW: 2 copies
+      Earliest arrival: 2027-01-05T15:00:00Z (message 1)
+      Paths:
+        unconfirmed  K1ABC* (messages 1, 2)
+      Unreadable hop log: messages 1, 2
+      No text has more copies than every other.
+      Differing text (message 1):
+        | Shelter open.
+        | begin 644 hops.log
+        | {noisy_first}
+        | {second}
+        | `
+        | end
+      Differing text (message 2):
+        | Shelter open.
+        | {noisy_second}
+        | `
+        | end
+
+    2 messages: 2 copies of 1 bulletin, 0 unreadable
+    """
+  expect_report(copies_of(rests), report, exit_code: 1)
+}
