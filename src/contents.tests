@@ -1,6 +1,6 @@
 import ./audit { Audit }
 import ./mailbox
-import ./samples { Transfer, encoded, file, multipart, uuencoded_file }
+import ./samples { Transfer, encoded, file, multipart, path_of, uuencoded_file }
 
 // `message` is a header, a blank line and a body.
 fn contents_of(message: Str, reads_blocks: Bool = false) -> Contents {
@@ -106,4 +106,73 @@ test "a plain body is read the same way in every transfer encoding" (
       expect audit_of("{rest}\n", reads_blocks) == audit_of("{as_it_stands[at]}\n", reads_blocks)
     }
   }
+}
+
+// Both of the lines of data say "A used", and the full one goes on with spaces.
+table Line      | sent: Str                            | is_uuencoded: Bool {
+  picture_begin | "begin 644 map.gif"                  | false
+  log_begin     | "begin 644 hops.log"                 | false
+  full          | "M02!U<V5D{"(\"`@".repeat(12)}(\"`*" | true
+  short         | "'02!U<V5D\"@``"                     | true
+  closing       | "`"                                  | true
+  noisy         | "'02!u<V5D\"@``"                     | false
+  blank         | ""                                   | false
+  end           | "end"                                | false
+  words         | "Shelter open, 150 beds."            | false
+  capitals      | "SHELTER OPEN, 150 BEDS."            | false
+}
+
+// A plain model of where each file stops, and of what's left as text.
+fn expect_files_cut_off(lines: [Line], ending: Str) {
+  var text = List<Line>(), evidence = Evidence {}, unread = List<Text>(), at = 0
+  while at < lines.size {
+    first = lines[at]
+    at += 1
+    if first is not :picture_begin | :log_begin {
+      text.push(first)
+      continue
+    }
+
+    var inside = List<Line>()
+    while at < lines.size and (lines[at].is_uuencoded or lines[at] == :blank) {
+      if lines[at] != :blank { inside.push(lines[at]) }
+      at += 1
+    }
+
+    is_whole = lines.get(at) == :end
+    size = inside.count(line => line != :closing)
+    if is_whole { at += 1 } else if inside.is_empty() { text.push(first) }
+    match (first, is_whole) {
+      (:log_begin, true) => if size > 0 { evidence.paths.push(path_of("A* ".repeat(size))) }
+      (:log_begin, false) => evidence.damage = [:hop_log]
+      (_, true) => if size > 0 { unread.push("map.gif") }
+      (_, false) => if not inside.is_empty() { unread.push("map.gif") }
+    }
+  }
+
+  found = contents_of("\n" + lines.map(line => "{line.sent}{ending}").join(""))
+  expect found.wording.text.lines().filter(line => line != "")
+    == text.filter(line => line != :blank).map(line => line.sent)
+  expect found.evidence == evidence and found.unread == unread
+}
+
+test "a file takes only blank and uuencoded lines, and every other line is text" (
+  lines: List<Line>,
+  has_crlf: Bool,
+) {
+  expect_files_cut_off(lines, if has_crlf { "\r\n" } else { "\n" })
+}
+
+test "that holds for any three lines below a begin line" {
+  inside = [each(Line.all), each(Line.all), each(Line.all)]
+  for first in [Line.picture_begin, :log_begin] {
+    expect_files_cut_off([first] + inside, "\n")
+    expect_files_cut_off([first] + inside + [:end, :words], "\n")
+  }
+}
+
+test "words in capitals are text, though uuencoding has all their characters" {
+  above = "begin 0600 UTC\n{each("", "{Line.full.sent}\n", "{Line.full.sent}\n\n")}"
+  words = each("150 MEALS", "MEALS AT NOON", "73", " 73", "- OPEN")
+  expect contents_of("\n{above}{words}\nend\n").wording.text.ends_with("{words}\nend")
 }
