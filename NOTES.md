@@ -1,5 +1,11 @@
 # Notes
 
+## Open questions
+- **Should a damaged text file make its whole message unreadable?** It does, whether it's attached or
+  is a uuencoded `notes.txt` that's cut off after some lines, since its text can't be compared. The
+  message is listed and the exit code is 1, so we don't count that as hiding the body under rule 12.
+  But the body isn't shown. The copy could instead be kept, with the file named as not read.
+
 ## Rules that must always hold
 1. A path that lists a used hop after an unused one is void, and is never a confirmed route.
 2. Two copies share a record only when their bulletin numbers and station calls match exactly after
@@ -92,6 +98,19 @@
 - Control characters in mail, other than tabs, are shown as `�`, and so are line separators and marks
   that change the direction of text. Each line of text that has one is shown again after `As sent:`,
   as its UTF-8 bytes. In a noisy part whose charset isn't UTF-8, it may also be shown as it was sent.
+
+## Rules for uuencoded files
+- They're looked for in a plain body, and in each plain version of one, once its transfer encoding is
+  undone. One starts at a line of `begin`, a mode of three to six octal digits, and a name. It's a part
+  of its own, so a version that has nothing else is blank.
+- A file is cut off at its first line before `end` that's neither blank nor uuencoded, or else where
+  the body ends. That line and the rest are text, any `end` included, and the file is damaged. If it
+  has no lines but blank ones, its `begin` line is just text too. A hop log that's cut off is
+  unreadable, even then.
+- A line is uuencoded if it has only characters from space to `` ` ``, and as many as its first calls
+  for. It may lack its padding, or have up to two more as a checksum. So `150 MEALS` isn't.
+- Lines may be shorter still, as when a gateway strips their spaces, only in a file that has no `` ` ``
+  and is in perfect shape: lines that begin with `M`, perhaps one for fewer bytes, a blank one, and `end`.
 
 ## Rules for `--bbs`
 - A part that's compared as text has a block if, once decoded, its first line that isn't blank begins

@@ -48,6 +48,9 @@ and 3 if the report couldn't be written.
 | Arrival | The date on the top `Received` header, or else on the mbox's `From ` line |
 | Text | The body and any other attached text, which is of a `text/` type or named `.txt`, apart from line endings, spaces at the end of a line, and blank lines before and after each part |
 
+A file that's uuencoded in a plain body counts as attached. If it's cut off, what's below it is text,
+and if it's a hop log, that log is unreadable.
+
 Any other part, such as a PDF, a logo or an attached message, isn't opened or compared. Unless it's
 blank or another version of the body, it's named at the end of the record, to be opened by hand:
 `Not read: ics213.pdf (messages 1, 2)`.
@@ -158,6 +161,11 @@ The report and the exit code give no sign of these:
   whatever their HTML says. Anything before a multipart's first part or after its last is ignored.
 - A plain version that's only a block of routing lines isn't blank, so the HTML beside it isn't
   compared. With `--bbs` its text is shown as empty, whatever the HTML says.
+- Words that happen to be valid uuencoding can be taken for part of a file. That takes a line above
+  them such as `begin 644 map.gif` or `begin 0600 UTC`, and no lower-case letter. With only blank
+  lines between such a line and `end`, both are taken for an empty file.
+- A uuencoded file is just text if its `begin` line is garbled, or it's in HTML or an attachment. If
+  it's a hop log, the copy's path is confirmed without it.
 - A radio hop whose header says neither `with AX25` nor `via AX25` isn't seen. The copy's path is
   confirmed without it.
 - The date on a `From ` line is taken as UTC unless it has a zone. If an export writes local time

@@ -176,3 +176,40 @@ test "words in capitals are text, though uuencoding has all their characters" {
   words = each("150 MEALS", "MEALS AT NOON", "73", " 73", "- OPEN")
   expect contents_of("\n{above}{words}\nend\n").wording.text.ends_with("{words}\nend")
 }
+
+test "a file is whole though its lines have checksums, or a gateway has stripped their spaces" {
+  zeros = "M{"`".repeat(60)}\n"
+  (name, lines) = each(
+    ("a.gif", "{zeros}{Line.full.sent}\n{zeros}&1TE&````\n`\n"),
+    ("a.txt", "',34@8F5D<P``\n`\n"),
+  )
+  checksum = each("", "A", "AB")
+  sent = each(
+    lines.replace("\n", "{checksum}\n"),
+    lines.replace("`", " "),
+    lines.replace("`", " ").lines().map(line => "{line.trim_end()}\n").join(""),
+  )
+  expect contents_of("\nAbove\nbegin 644 {name}\n{sent}end\nBelow\n")
+    == contents_of("\nAbove\nbegin 644 {name}\n{lines}end\nBelow\n")
+}
+
+test "a begin line has a mode and a name, which is shown as it's spelled" {
+  (line, unread) = each(
+    ("begin 100644  forms/a b.pdf ", ["forms/a b.pdf"]),
+    ("begin 644 \"a\\b\"; é.pdf", ["\"a\\b\"; é.pdf"]),
+    (each("begin 64 a", "begin 689 a", "begin 644 ", " begin 644 a", "Begin 644 a"), List<Text>()),
+  )
+  expect contents_of("\n{line}\n{Line.short.sent}\nend\n").unread == unread
+}
+
+test "a text file that's cut off is text that can't be decoded" {
+  expect contents_of(
+    "\nbegin 644 a.txt\n{Line.full.sent}\n{each("", "Shelter open.\nend\n")}"
+  ) fails Reason.undecodable
+}
+
+test "a plain version that has only files is blank, so the HTML beside it is compared" {
+  plain = encoded(body_of([:picture]), each(Transfer.all))
+  found = contents_of(multipart("alternative", [plain, "Content-Type: text/html\n\n<p>15 beds"]))
+  expect found.wording.text == "<p>15 beds" and found.unread == ["a.gif"]
+}

@@ -1,9 +1,10 @@
 // Lists a message's parts in order, each once and with one role. It leaves out only those that are
 // blank or another version of the body. The lists that extra/mime makes won't do, since they let a
-// file take the body's place, and have a part with a name in both.
+// file take the body's place or its words, and have a part with a name in both.
 import extra/mime { Part }
 import ./hops
 import ./parts
+import ./uuencoded
 
 pub type Role = body | beside_body | hop_log
 
@@ -59,21 +60,18 @@ fn leaves_of_single(part: Part, carriers: Carriers, may_be_body: Bool) -> List<L
   if whole.role != :body { return [whole] }
 
   // A body comes in pieces if it has uuencoded files in it.
-  plain = Part { ..parts.with_body(part, bytes), body_start: 0, end: bytes.size }
+  (texts, files) = uuencoded.split(bytes)
   var leaves = List<Leaf>()
-  for piece in plain.body_parts("text/plain") {
-    own = parts.with_body(part, bytes[piece.body_start..piece.end])
-    leaves.push(Leaf {
-      part: own,
-      role: :body,
-      is_file: whole.is_file,
-      is_below_file: piece.body_start > 0,
-    })
+  for at, text in texts {
+    piece = parts.with_body(part, text)
+    leaves.push(Leaf { part: piece, role: :body, is_file: whole.is_file, is_below_file: at > 0 })
   }
 
-  for file in plain.attachments() {
-    own = Part { ..file, body: bytes[file.body_start..file.end], parts: [] }
-    if file.headers != plain.headers { leaves.push(leaf_of(own, may_be_body: false)) }
+  // A hop log counts even if only its begin line is left, since it might have voided the path.
+  for file in take files {
+    if file.has_lines or hops.is_hop_log(file.part) {
+      leaves.push(leaf_of(file.part, may_be_body: false))
+    }
   }
 
   leaves.retain(leaf => not parts.is_blank(leaf.part))

@@ -1,0 +1,109 @@
+// Finds the files that are uuencoded in a plain body.
+import extra/mime { Headers, Part }
+
+// `part` is damaged if the file is cut off. If that left it no lines, its begin line is text too.
+pub data File { part: Part, has_lines: Bool }
+
+// Returns the texts above, between and below the files, and the files.
+pub fn split(body: [u8]) -> (List<[u8]>, List<File>) {
+  var texts = List<[u8]>(), files = List<File>(), text_start = 0, at = 0
+  while at < body.size {
+    start = at
+    at = if body[start..].find('\n') is some(length) { start + length + 1 } else { body.size }
+    name = name_on(body[start..at]) else continue
+    size = size_if_stripped(body[at..]) else size_of_lines(body[at..])
+    at += size
+    files.push(File { part: part_of(name, body[start..at]), has_lines: size > 0 })
+    if size > 0 {
+      texts.push(body[text_start..start])
+      text_start = at
+    }
+  }
+
+  texts.push(body[text_start..])
+  (texts, files)
+}
+
+// Reads a line such as "begin 644 map.gif".
+fn name_on(line: [u8]) -> [u8]? {
+  (mode, rest) = (try line.strip_prefix("begin ")).cut(' ')
+  name = (try rest).trim()
+  is_mode = 3 <= mode.size <= 6 and mode.all(byte => byte is '0'..='7')
+  if is_mode and not name.is_empty() { name } else { none }
+}
+
+// How much of what's below a begin line is the file's. That's down to its end line, unless it's cut
+// off by a line that's neither blank nor uuencoded.
+fn size_of_lines(below: [u8]) -> Int {
+  var size = 0, at = 0
+  for whole_line in below.split_inclusive('\n') {
+    at += whole_line.size
+    line = whole_line.trim_end()
+    if line == "end" { return at }
+    if line.is_empty() { continue }
+    if not is_uuencoded(line) { break }
+    size = at
+  }
+
+  size
+}
+
+// Older encoders write a space in place of `, and a gateway may strip those from the ends of lines.
+// Words in capitals look just like such a line, so the file has to be in perfect shape otherwise:
+// full lines, perhaps a shorter one, the blank one that was a space, and its end line.
+fn size_if_stripped(below: [u8]) -> Int? {
+  var at = 0, previous_count = full_count
+  for whole_line in below.split_inclusive('\n') {
+    at += whole_line.size
+    line = whole_line.trim_end()
+    if previous_count == 0 {
+      return if line == "end" { at } else { none }
+    }
+
+    count = if line.is_empty() { 0 } else { byte_count(line) }
+    is_data = begins_uuencoded(line) and not line.has('`') and count <= full_count
+    if not (line.is_empty() or (is_data and previous_count == full_count)) { return none }
+    previous_count = count
+  }
+
+  none
+}
+
+const full_count = 45
+
+// A line's first character says how many bytes it holds, and each three take four more characters.
+// Those that only pad the last three may be missing.
+fn is_uuencoded(line: [u8]) -> Bool {
+  begins_uuencoded(line) and line.size - 1 >= (byte_count(line) * 4).ceil_div(3)
+}
+
+// Whether it's a uuencoded line or the start of one. Some encoders add a checksum of two
+// characters.
+fn begins_uuencoded(line: [u8]) -> Bool {
+  line is ['!'..='`', ..]
+    and line.all(byte => byte is ' '..='`')
+    and line.size - 1 <= byte_count(line).ceil_div(3) * 4 + 2
+}
+
+fn byte_count(line: [u8]) -> Int { (Int(line[0]) - 32).floor_mod(64) }
+
+// `lines` are the file's own, from its begin line down.
+fn part_of(name: [u8], lines: [u8]) -> Part {
+  from lines
+
+  headers = Headers.parse(concat([
+    "Content-Type: application/octet-stream\nContent-Transfer-Encoding: x-uuencode\n",
+    "Content-Disposition: attachment; filename=\"",
+    name.replace("\\", "\\\\").replace("\"", "\\\""),
+    "\"\n\n",
+  ]))
+  Part {
+    headers,
+    body: lines,
+    start: 0,
+    body_start: 0,
+    end: lines.size,
+    is_multipart: false,
+    parts: [],
+  }
+}
