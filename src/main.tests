@@ -971,3 +971,26 @@ test "a hop log that's cut off is unreadable, even at its first line" with scena
     """
   expect_report(copies_of(rests), report, exit_code: 1)
 }
+
+test "punctuation around AX25 drops no hop, and more joined on is unreadable" with scenarios {
+  radios = ["with AX25:", "with AX25.;", "via [AX.25];", "with AX25/1200;", "with AX25UI;"]
+  rests = radios.map(radio => {
+    "Received: from N2XYZ by W3QRS with AX25; Tue, 5 Jan 2027 14:20:00 +0000\n"
+      + "Received: from K1ABC by N2XYZ {radio} Tue, 5 Jan 2027 14:10:00 +0000\n"
+      + "Received: from W1AW by K1ABC with AX25; Tue, 5 Jan 2027 14:00:00 +0000\n\nShelter open."
+  })
+
+  report = """
+    Bulletin 42 from W1AW: 5 copies
+      Earliest arrival: 2027-01-05T14:20:00Z (message 1)
+      Paths:
+        confirmed    K1ABC*,N2XYZ*,W3QRS* (messages 1, 2, 3)
+      No path: messages 4, 5
+      Unreadable trace: messages 4, 5
+      Text (messages 1, 2, 3, 4, 5):
+        | Shelter open.
+
+    5 messages: 5 copies of 1 bulletin, 0 unreadable
+    """
+  expect_report(copies_of(rests), report, exit_code: 1)
+}
