@@ -1,5 +1,5 @@
 import ./contents
-import ./samples { file, path_of }
+import ./samples { file, path_of, punctuation_marks }
 
 fn evidence_of(message: Str) -> Evidence {
   (root, _) = mime.parse(message, mime.Limits {})
@@ -99,7 +99,8 @@ test "a header is one radio hop, under the same rules, however it names the radi
     ("{radio} by B", all_three),
     ("from A; by B {radio}, 5 Jan", all_three),
     ("by B (not {radio})", just_two),
-    ("by B {radio.replace("25", "250")}", just_two),
+    ("by B {radio.replace("25", "26")}", just_two),
+    ("by B {radio.replace("25", "250")}", damaged),
     ("from A {radio}", damaged),
     ("by {radio}", damaged),
     ("from A (relay by B {radio}", damaged),
@@ -107,6 +108,51 @@ test "a header is one radio hop, under the same rules, however it names the radi
   headers = "Received: by C {radio}\nReceived: {stamp}\nReceived: by A with AX25\n"
   expect evidence_of("{headers}\n") == expected
   expect evidence_of("{headers}X-Gateway-Trace: T*\n\n") == Evidence { paths: [path_of("T*")] }
+}
+
+// The evidence from three Received headers, of which this is the middle one.
+fn evidence_around(stamp: Str) -> Evidence {
+  evidence_of("Received: by C with AX25\nReceived: {stamp}\nReceived: by A with AX25\n\n")
+}
+
+test "any punctuation around AX25 is ignored, unless it opens a comment that's never closed" {
+  (before, after) = (each(punctuation_marks + [""]), each(punctuation_marks + [""]))
+  is_unclosed = before == "(" and after != ")"
+  expected = if is_unclosed {
+    Evidence { damage: [:trace] }
+  } else {
+    Evidence { paths: [path_of("A* B* C*")] }
+  }
+
+  for radio in ["with {before}AX25{after}", "via {before} ax.25 {after}"] {
+    expect evidence_around("by B {radio} id 1; 5 Jan") == expected
+  }
+
+  if before != "" {
+    expect evidence_around("by B with{before}AX25{after}") == expected
+  }
+}
+
+test "whatever is joined to AX25, the route is never confirmed without its hop" {
+  joint = each(punctuation_marks + [""])
+  more = each("1200", "UI", "é", "\u{fffd}")
+  is_after = each(true, false)
+  radio = if is_after { "AX25{joint}{more}" } else { "{more}{joint}AX.25" }
+
+  // These marks end a word of the header, so what's beyond them isn't joined on.
+  if joint is ";" | "," | "(" | ")" | "\"" | "\\" {
+    if is_after {
+      expect evidence_around("by B with {radio}").paths == [path_of("A* B* C*")]
+    }
+  } else {
+    expect evidence_around("by B {each("with", "via")} {radio}") == Evidence { damage: [:trace] }
+  }
+}
+
+test "AX25 names no radio hop unless it follows with or via" {
+  stamp =
+    each("by B with ESMTP (AX25)", "by ax25.example.org with ESMTP", "by B with ESMTP id AX25")
+  expect evidence_around(stamp) == Evidence { paths: [path_of("A* C*")] }
 }
 
 // Each part is its header, a blank line and its body.

@@ -30,6 +30,10 @@ pub fn file(content_type: Str, name: Str, body: Str) -> Text {
   "Content-Type: {content_type}\nContent-Disposition: attachment; filename=\"{name}\"\n\n{body}"
 }
 
+// All of ASCII's, and some from elsewhere.
+pub const punctuation_marks: List<Text> =
+  "!\"#$%&'()*+,-./:;<=>?@[\\]^_`\{|}~“”‘’„«»–—…¡¿·（）【】。".char_list().map(mark => "{mark}")
+
 pub type Transfer = identity | base64 | quoted_printable | uuencode
 
 // The last field of a part's header, a blank line, and `bytes` as its body.
