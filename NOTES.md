@@ -54,6 +54,10 @@
   lists no hops gives no path either, and isn't damage.
 - `via AX25` in a `Received` header counts just as `with AX25` does, and a header that says both is
   one hop. Either is ignored in a comment, but if that comment is never closed, the trace is damaged.
+- Punctuation around `AX25` or `AX.25` is ignored, as in `with AX25:`, `via [AX25]` and `with (AX25)`.
+  If more is joined on at either end, as in `AX25/1200`, `AX25UI` or `KISS/AX25`, the trace is damaged.
+  A comma, semicolon, parenthesis, backslash or `"` ends a word there, as a space does.
+- Punctuation is any of Unicode's punctuation marks and symbols, other than `�`.
 - A hop's call is ASCII letters, digits and `-/.#_`, and is shown in upper case. Paths are distinct if
   any call or mark differs, even on an unused hop. A path with only unused hops can be confirmed: the
   gateway heard that copy directly.
