@@ -994,3 +994,41 @@ test "punctuation around AX25 drops no hop, and more joined on is unreadable" wi
     """
   expect_report(copies_of(rests), report, exit_code: 1)
 }
+
+test "punctuation in a subject doesn't split a bulletin" with scenarios {
+  contents = [
+    ("Bulletin #42 de W1AW", 150),
+    ("Bulletin 42 de W1AW?", 15),
+    ("Bulletin 42 de W1AW", 150),
+    ("=?utf-8?B?QnVsbGV0aW4gWzQyXSBkZSDigJxXMUFX4oCd?=", 150),
+    ("Bulletin 42 de W1AW- Flood", 150),
+    ("Bulletin 42 de W1AW...Flood", 150),
+    ("Bulletin 42 de W1AW…", 150),
+  ].map(((subject, count)) => mail(subject, "\n{count} beds"))
+  report = """
+    Bulletin 42 from W1AW: 7 copies
+      Earliest arrival: 2027-01-05T15:00:00Z (message 1)
+      No path: messages 1, 2, 3, 4, 5, 6, 7
+      Text (messages 1, 3, 4, 5, 6, 7):
+        | 150 beds
+      Differing text (message 2):
+        | 15 beds
+
+    7 messages: 7 copies of 1 bulletin, 0 unreadable
+    """
+  expect_report(contents.join(""), report)
+}
+
+test "marks that are part of a number or a station stay, and so do a header's" with scenarios {
+  contents = mail("Bulletin #42[a] de W1AW", "\n150 beds")
+    + mail("Bulletin 4? de W1AW", "\n150 beds")
+    + mail("Bulletin 42 de 'W1AW-7'", "\n150 beds")
+    + mail("Bulletin 42 de W1AW", "X-Bulletin-Number: #42\n\n150 beds")
+  var report = ""
+  for at, id in ["42[a] from W1AW", "4? from W1AW", "42 from W1AW-7", "#42 from W1AW"] {
+    report += "Bulletin {id}: 1 copy\n  Earliest arrival: 2027-01-05T15:00:00Z (message {at + 1})\n"
+    report += "  No path: message {at + 1}\n  Text (message {at + 1}):\n    | 150 beds\n\n"
+  }
+
+  expect_report(contents, "{report}4 messages: 4 copies of 4 bulletins, 0 unreadable")
+}
