@@ -1,3 +1,5 @@
+import ./samples { punctuation_marks }
+
 fn id_in(header: Str) -> (Text, Text) {
   id = read(Headers.parse("{header}\n\n"))
   (id.number, id.station)
@@ -82,4 +84,57 @@ test "a subject gives its whole number and station or none, and a call is always
 
 test "a name that's alone before the colon is a station, though it's no call" {
   expect id_in("Subject: Bulletin 7 de EOC{each("", ".", ": Flood warning")}") == ("7", "EOC")
+}
+
+const marks_or_none: List<Text> = punctuation_marks + ["", "...", "(\"", "”!"]
+
+test "no punctuation around a number is part of it, but a question mark is" {
+  (before, after) = (each(marks_or_none), each(marks_or_none))
+  for number in ["42", "4-2", "42[a]", "42(a)", "(a)42", "42<a(1)>", "42（a）", "4?2"] {
+    expected = (if before == "?" { "?" } else { "" }) + number + if after == "?" { "?" } else { "" }
+    expect id_in("Subject: Bulletin {before}{number}{after} de W1AW") == (expected, "W1AW")
+  }
+}
+
+test "no punctuation around a station is part of it" {
+  (before, after) = (each(marks_or_none), each(marks_or_none))
+  for call in ["W1AW", "W1AW-7", "W1GW.#CT", "W1AW[2]"] {
+    for ending in ["", " Flood", ",Flood", "...Flood", "…Flood", "(fixed)"] {
+      expect id_in("Subject: Bulletin 42 de {before}{call}{after}{ending}") == ("42", call)
+    }
+  }
+
+  expect id_in("Subject: Bulletin 42 de {before}EOC{after}: Flood") == ("42", "EOC")
+}
+
+test "punctuation may stand apart from a number or a call sign" {
+  subject = each("# 42 de W1AW", "42 - de W1AW", "« 42 » de « W1AW »", "42 de - W1AW - Flood")
+  expect id_in("Subject: Bulletin {subject}") == ("42", "W1AW")
+}
+
+test "dropping punctuation makes no number or station of something else" {
+  subject = each(
+    "4 2 de W1AW",
+    "4 ? de W1AW",
+    "42:Flood de W1AW",
+    "42 de ???",
+    "42 de ??? Flood",
+    "42 de : K1ABC is down",
+    "42 de #5",
+    "42 de Shelter ?",
+    "42 de EOC…Flood",
+  )
+  expect id_in("Subject: Bulletin {subject}") fails Reason.unidentified
+}
+
+test "a bracket stays only if its partner is inside" {
+  (spelled, number) =
+    each(("[42(a]", "42(a"), ("42[a.].", "42[a.]"), ("42[]", "42"), ("4[2]3]", "4[2]3"))
+  expect id_in("Subject: Bulletin {spelled} de W1AW") == (number, "W1AW")
+}
+
+test "a header's punctuation is part of its value" {
+  mark = each(punctuation_marks)
+  expect id_in("X-Bulletin-Number: {mark}42{mark}\nX-Origin-Station: {mark}W1AW{mark}")
+    == ("{mark}42{mark}", "{mark}W1AW{mark}")
 }
