@@ -40,8 +40,12 @@
   `Fwd:` subjects name no bulletin, and attached messages aren't searched.
 - A subject's station is a call sign, which has a digit after a letter, or else one word that's last
   or right before a colon, as in `Bulletin 7 de EOC: Flood`. So `Bulletin 7 from Shelter 1` names no
-  bulletin: a station of several words needs its `X-Origin-Station` header. Punctuation around the
-  number or the station isn't part of it.
+  bulletin: a station of several words needs its `X-Origin-Station` header.
+- Punctuation around a subject's number or station isn't part of it, as in `#42`, `[42]`, `“W1AW”` and
+  `W1AW- Flood`. It may stand apart from a number or a call sign, as in `# 42`. A call sign also ends at
+  a comma, colon, semicolon, `(`, long dash or ellipsis, `...` or `…`. Marks inside stay, as in
+  `W1AW-7`. So does a bracket whose partner is inside, as in `42[a]`, and a `?` on a number, which may
+  stand for a lost digit. The `X-` headers are taken as they stand.
 - A message is unreadable if it lacks a number or a station, gives two different ones in its headers,
   has a garbled one, or has text whose transfer encoding is damaged or unknown.
 - It's also unreadable if its MIME is malformed or cut short, or has over 1 MiB of header, 10,000

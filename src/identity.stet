@@ -2,6 +2,7 @@
 import unicode
 import extra/mime { Headers }
 import ./bulletin { BulletinId, Reason }
+import ./punctuation { is_mark_or_space }
 
 // The number and the station each come from their own header, or else from the subject.
 pub fn read(headers: Headers) -> BulletinId {
@@ -32,35 +33,50 @@ fn is_garbled(value: Str) -> Bool {
 
 // Reads a subject such as "[net] Bulletin 42 de W1AW: Flood". A reply's subject doesn't match.
 fn parse_subject(subject: Str) -> BulletinId? {
-  (heading, _) = without_list_tags(subject).cut(':')
-  words = heading.words().list()
-  [keyword, number, link, name, ..] = words else return none
-  is_bulletin = keyword.equals_no_case_ascii("bulletin")
-    and number.bytes.any(byte => byte.is_digit())
-    and (link.equals_no_case_ascii("de") or link.equals_no_case_ascii("from"))
-  if not is_bulletin { return none }
+  words = without_list_tags(subject).words().list()
+  if not (try words.first()).equals_no_case_ascii("bulletin") { return none }
 
-  station = try station_in(name.trim_chars(punctuation), is_last_word: words.size == 4)
-  BulletinId { number: number.trim_chars(punctuation), station }
+  link_at = try words.find_where(word => {
+    word.equals_no_case_ascii("de") or word.equals_no_case_ascii("from")
+  })
+
+  number = try number_in(words[1..link_at].join(" "))
+  BulletinId { number, station: try station_in(words[link_at + 1..].join(" ")) }
 }
 
-// Anything may follow a call sign. Any other name counts only if nothing does, since
-// "Shelter" may be the start of "Shelter 1" or of "Shelter 2".
-fn station_in(word: Str, is_last_word: Bool) -> Text? {
-  start = word.cut_text("–").0.cut_text("—").0.split_in(breaks)[0].trim_chars(punctuation)
-  if is_call_sign(start) { return start }
-  is_whole_name = is_last_word and start == word and not word.bytes.all(byte => byte.is_digit())
-  if is_whole_name { word } else { none }
+// A question mark stays, since it may stand for a lost digit.
+fn number_in(marked: Str) -> Text? {
+  number = punctuation.trim_unpaired(marked, c => c != '?' and is_mark_or_space(c))
+  is_one_word = not (number.has(' ') or number.has(':'))
+  if is_one_word and number.bytes.any(byte => byte.is_digit()) { number } else { none }
 }
+
+// `rest` is the end of the subject. Anything may follow a call sign. Any other name counts only if
+// it's the one word before any colon, since "Shelter" may be the start of "Shelter 1" or "Shelter
+// 2".
+fn station_in(rest: Str) -> Text? {
+  (marks, unmarked) = unicode.split_prefix_where(rest, is_mark_or_space)
+  if marks.contains(": ") { return none }  // The station was left out, and this is the title.
+
+  heading = unmarked.cut(':').0.trim_end()
+  end = breaks.filter_map(mark => heading.find_bytes(mark)).min() else heading.size
+  name = punctuation.trim_unpaired(rest[..marks.size + end], is_mark_or_space)
+  if is_call_sign(name) { return name }
+
+  is_whole_name = not (marks.has(' ') or heading.has(' '))
+    and heading[end..].chars.all(punctuation.is_mark)
+    and not name.bytes.all(byte => byte.is_digit())
+  if is_whole_name { name } else { none }
+}
+
+// What ends a call sign.
+const breaks: List<Text> = [" ", ",", ";", "(", "–", "—", "...", "…"]
 
 // A call sign has a digit after a letter, as W1AW and 2E0ABC do, and "2nd" doesn't.
 fn is_call_sign(word: Str) -> Bool {
   letter_at = word.bytes.find_where(byte => byte.is_letter()) else return false
   word.bytes[letter_at..].any(byte => byte.is_digit())
 }
-
-const punctuation = ascii_set(",.;!()<>\"")
-const breaks = ascii_set(",;(")
 
 fn without_list_tags(subject: Str) -> Str {
   var rest = subject.trim_start()
