@@ -176,7 +176,7 @@ pub fn report_of(mails: [Sent?], is_brief: Bool) -> Text {
   report
     + "{mails.size.with_noun("message", "messages")}: "
     + "{(mails.size - other_count).with_noun("copy", "copies")} of "
-    + "{bulletins.size.with_noun("bulletin", "bulletins")}, {other_count} unreadable\n"
+    + "{bulletins.size.with_noun("bulletin", "bulletins")}, {other_count.with_commas()} unreadable\n"
 }
 
 fn naming(copies: [(Int, Sent)], wanted: fn(Sent) -> Bool) -> Text {

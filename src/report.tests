@@ -217,3 +217,14 @@ test "in another charset, a control character's line is spelled out in UTF-8, an
   report = report_on(multipart("mixed", [text_part(charset, sent)]))
   expect lines_after("    As sent: ", report).join(" ") == spelled
 }
+
+test "the last line groups the digits of each count" {
+  var mail = "From gw@net\nSubject: Lunch?\n\n".repeat(1100)
+  for number in 0..1200 {
+    mail += "From gw@net\nSubject: Bulletin {number % 1000} de W1AW\n\n"
+  }
+
+  var unread: List<u8>? = mail.into_bytes()
+  expect summary(mailbox.read(() => unread.take()))
+    == "2,300 messages: 1,200 copies of 1,000 bulletins, 1,100 unreadable\n"
+}

@@ -46,7 +46,7 @@ awk 'BEGIN {
 code=0
 "$PROGRAM" interrupted.mbox > out || code=$?
 test "$code" = 1
-test "$(tail -n 1 out)" = '100,001 messages: 0 copies of 0 bulletins, 100001 unreadable'
+test "$(tail -n 1 out)" = '100,001 messages: 0 copies of 0 bulletins, 100,001 unreadable'
 
 # Many exports with byte order marks are joined. Each copy has a control character and a file of its
 # own, and the last has as many files as a message may, and many lines with noise.
