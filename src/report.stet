@@ -28,7 +28,7 @@ fn summary(audit: Audit) -> Text {
   messages = audit.message_count.with_noun("message", "messages")
   copies = copy_count(audit.bulletins.map((_, group) => group.size).sum())
   bulletins = audit.bulletins.size.with_noun("bulletin", "bulletins")
-  "{messages}: {copies} of {bulletins}, {audit.unreadable.size} unreadable\n"
+  "{messages}: {copies} of {bulletins}, {audit.unreadable.size.with_commas()} unreadable\n"
 }
 
 fn record_text(copies: [BulletinCopy], is_brief: Bool) -> Text {
