@@ -9,8 +9,7 @@ pub fn split(body: [u8]) -> (List<[u8]>, List<File>) {
   var texts = List<[u8]>(), files = List<File>(), text_start = 0, at = 0
   while at < body.size {
     start = at
-    at = if body[start..].find('\n') is some(length) { start + length + 1 } else { body.size }
-    name = name_on(body[start..at]) else continue
+    name = name_on(next_line(body, edit at)) else continue
     size = size_if_stripped(body[at..]) else size_of_lines(body[at..])
     at += size
     files.push(File { part: part_of(name, body[start..at]), has_lines: size > 0 })
@@ -24,21 +23,26 @@ pub fn split(body: [u8]) -> (List<[u8]>, List<File>) {
   (texts, files)
 }
 
+// Moves `at` past a line, and returns that without the white space at its end.
+fn next_line(bytes: [u8], edit at: Int) -> [u8] {
+  (line, below) = bytes[at..].cut('\n')
+  at += line.size + if below is none { 0 } else { 1 }
+  line.trim_end()
+}
+
 // Reads a line such as "begin 644 map.gif".
 fn name_on(line: [u8]) -> [u8]? {
   (mode, rest) = (try line.strip_prefix("begin ")).cut(' ')
-  name = (try rest).trim()
   is_mode = 3 <= mode.size <= 6 and mode.all(byte => byte is '0'..='7')
-  if is_mode and not name.is_empty() { name } else { none }
+  if is_mode { (try rest).trim_start() } else { none }
 }
 
 // How much of what's below a begin line is the file's. That's down to its end line, unless it's cut
 // off by a line that's neither blank nor uuencoded.
 fn size_of_lines(below: [u8]) -> Int {
   var size = 0, at = 0
-  for whole_line in below.split_inclusive('\n') {
-    at += whole_line.size
-    line = whole_line.trim_end()
+  while at < below.size {
+    line = next_line(below, edit at)
     if line == "end" { return at }
     if line.is_empty() { continue }
     if not is_uuencoded(line) { break }
@@ -53,9 +57,8 @@ fn size_of_lines(below: [u8]) -> Int {
 // full lines, perhaps a shorter one, the blank one that was a space, and its end line.
 fn size_if_stripped(below: [u8]) -> Int? {
   var at = 0, previous_count = full_count
-  for whole_line in below.split_inclusive('\n') {
-    at += whole_line.size
-    line = whole_line.trim_end()
+  while at < below.size {
+    line = next_line(below, edit at)
     if previous_count == 0 {
       return if line == "end" { at } else { none }
     }

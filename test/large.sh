@@ -113,3 +113,20 @@ test "$(tail -n 1 out)" = '200,001 messages: 200,001 copies of 1 bulletin, 0 unr
 test "$(grep -c '^    confirmed ' out)" = 100001
 test "$(grep -F '    confirmed    K1ABC* (messages 1, 3, ' out | tr ',' '\n' | grep -c .)" = 100000
 test "$(grep '^    void ' out | tr ',' '\n' | grep -c WIDE)" = 250000
+
+# One body in quoted-printable has many uuencoded files, each cut off by its words, and as many begin
+# lines with no file. Its last file is a very long hop log, which only its last two hops make void.
+awk 'BEGIN {
+  printf "From gw Tue Jan  5 15:00:00 2027\nSubject: Bulletin 1 de W1AW\n"
+  printf "Content-Transfer-Encoding: quoted-printable\n\n"
+  for (i = 1; i <= 100000; i++) printf "begin 644 %d.gif\n#86)C\nLine %d\nbegin 0600 UTC\n", i, i
+  print "begin 644 hops.log"
+  for (i = 1; i <= 500000; i++) print "\04702!U<V5D\"@``"
+  print ")0B!U;G5S960*\n\04702!U<V5D\"@``\n`\nend"
+}' > uuencoded.mbox
+
+"$PROGRAM" uuencoded.mbox > out
+test "$(grep -c '^    | Line ' out)" = 100000
+test "$(grep -c '^    | begin 0600 UTC' out)" = 100000
+test "$(grep -c '^  Not read: ' out)" = 100000
+test "$(grep '^    void ' out | tr ',' '\n' | grep -c .)" = 500002
