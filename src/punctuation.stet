@@ -2,7 +2,11 @@
 import unicode
 
 // Symbols count too, as < and + do in ASCII. U+FFFD doesn't, since it stands for something lost.
-pub fn is_mark(c: Char) -> Bool { unicode.is_punctuation_or_symbol(c) and c != '\u{fffd}' }
+pub fn is_mark(c: Char) -> Bool {
+  // This saves most searches of a table.
+  if c is 'A'..='Z' | 'a'..='z' | '0'..='9' { return false }
+  unicode.is_punctuation_or_symbol(c) and c != '\u{fffd}'
+}
 
 pub fn is_mark_or_space(c: Char) -> Bool { c == ' ' or is_mark(c) }
 
