@@ -42,8 +42,8 @@ and 3 if the report couldn't be written.
 
 | What | Where it comes from |
 |-|-|
-| Number and station | `X-Bulletin-Number` and `X-Origin-Station`, or else a subject that begins `Bulletin 42 de W1AW` or `Bulletin 42 from W1AW` |
-| Trace | `X-Gateway-Trace: K1ABC*,WIDE2-1`, with a star on **each** used hop. Several such headers make one path, from the bottom up. Without one, each `Received: … by K1ABC with AX25` or `via AX25` is a used hop |
+| Number and station | `X-Bulletin-Number` and `X-Origin-Station`, or else a subject that begins `Bulletin 42 de W1AW` or `Bulletin 42 from W1AW`, apart from punctuation around either |
+| Trace | `X-Gateway-Trace: K1ABC*,WIDE2-1`, with a star on **each** used hop. Several such headers make one path, from the bottom up. Without one, each `Received: … by K1ABC with AX25` or `via AX25` is a used hop. If more than punctuation is joined on, as in `AX25/1200`, the trace is unreadable |
 | Hop log | An attachment of type `text/x-hop-log`, or with a name such as `hops-42.log`, `Hop.log` or `hoplog.txt`. Each line is `CALL used` or `CALL unused`, and may go on with a remark. `#` begins a comment line |
 | Arrival | The date on the top `Received` header, or else on the mbox's `From ` line |
 | Text | The body and any other attached text, which is of a `text/` type or named `.txt`, apart from line endings, spaces at the end of a line, and blank lines before and after each part |
@@ -147,7 +147,10 @@ and separator lines with no date or with a byte order mark. With `--bbs` they al
 four routing lines, some damaged. Each is run with `--brief` too, to check that it changes only the
 lines that list paths. Other tests look for each part of a generated MIME message in the report, send
 blank parts in every transfer encoding, and check that a readable block doesn't change a noisy text in
-many charsets. Sample messages are also cut at every byte, with and without another message after them.
+many charsets. Generated bodies with uuencoded files are sent with and without a name and in every
+transfer encoding, and where each file stops is compared with a model. Punctuation marks are tried in
+pairs around a subject's number and station, and around `AX25`. Sample messages are also cut at every
+byte, with and without another message after them.
 
 ## Limits
 
@@ -164,8 +167,8 @@ The report and the exit code give no sign of these:
 - Words that happen to be valid uuencoding can be taken for part of a file. That takes a line above
   them such as `begin 644 map.gif` or `begin 0600 UTC`, and no lower-case letter. With only blank
   lines between such a line and `end`, both are taken for an empty file.
-- A uuencoded file is just text if its `begin` line is garbled, or it's in HTML or an attachment. If
-  it's a hop log, the copy's path is confirmed without it.
+- A uuencoded file is just text if its `begin` line is garbled, or it's in HTML, in UTF-16 or in an
+  attachment. If it's a hop log, the copy's path is confirmed without it.
 - A radio hop whose header says neither `with AX25` nor `via AX25` isn't seen. The copy's path is
   confirmed without it.
 - The date on a `From ` line is taken as UTC unless it has a zone. If an export writes local time

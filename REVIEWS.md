@@ -1,5 +1,9 @@
 # Reviews
 
+Of the numbered bugs below, 7 and 9 are still open. So is the last form of bug 5, which has only a
+blank line, and the trace that bug 8 confirms beside a noisy `begin` line. README.md gives those two
+as limits. The others are fixed.
+
 ## 2027-01-07, of 9b53c7b
 
 **Tried,** on the built program: odd subjects, `Received` headers and separator dates, uuencoded

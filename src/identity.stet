@@ -52,8 +52,7 @@ fn number_in(marked: Str) -> Text? {
 }
 
 // `rest` is the end of the subject. Anything may follow a call sign. Any other name counts only if
-// it's the one word before any colon, since "Shelter" may be the start of "Shelter 1" or "Shelter
-// 2".
+// it's the one word before any colon, since "Shelter" may be the start of "Shelter 1".
 fn station_in(rest: Str) -> Text? {
   (marks, unmarked) = unicode.split_prefix_where(rest, is_mark_or_space)
   if marks.contains(": ") { return none }  // The station was left out, and this is the title.

@@ -80,8 +80,7 @@ fn is_uuencoded(line: [u8]) -> Bool {
   begins_uuencoded(line) and line.size - 1 >= (byte_count(line) * 4).ceil_div(3)
 }
 
-// Whether it's a uuencoded line or the start of one. Some encoders add a checksum of two
-// characters.
+// Whether it's a uuencoded line or the start of one. Up to two more characters are a checksum.
 fn begins_uuencoded(line: [u8]) -> Bool {
   line is ['!'..='`', ..]
     and line.all(byte => byte is ' '..='`')
