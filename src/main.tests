@@ -3,9 +3,18 @@ import server/scenarios { CommandResult, run_command, start_command }
 import ./model
 import ./samples { Transfer, encoded, file, multipart }
 
-const separator = "From gateway@example.org Tue Jan  5 15:00:00 2027\n"
+// A message as a mailbox stores it. `rest` is what's below its subject, and so begins with more of
+// its header. `at` is the time on its separator line.
+fn mail(rest: Str, subject: Str = "Bulletin 42 de W1AW", at: Str = "15:00") -> Text {
+  "From gw@example.org Tue Jan  5 {at}:00 2027\nSubject: {subject}\n{rest}\n\n"
+}
 
-fn mail(subject: Str, rest: Str) -> Text { "{separator}Subject: {subject}\n{rest}\n\n" }
+fn mails(rests: [Text]) -> Text { rests.map(rest => mail(rest)).join("") }
+
+const trace_header = "X-Gateway-Trace: K1ABC*,N2XYZ*\n"
+
+const with_bbs = "--bbs net.mbox"
+const with_brief = "--brief net.mbox"
 
 fn with_mailbox(contents: Str, scene: fn()) {
   scenarios.run(main, autostart: false, files: [("net.mbox", contents)], scene)
@@ -25,9 +34,9 @@ test "the example in README.md" with scenarios {
 }
 
 test "copies merge, and other mail is listed" with scenarios {
-  contents = mail("Bulletin 42 de W1AW", "\nShelter open.\n\n>From noon.")
-    + mail("Lunch?", "\nNoon.")
-    + mail("bulletin 42 de w1aw", "Received: by home; 5 Jan 2027 09:00 -0500\n\nShelter opxn.")
+  contents = mail("\nShelter open.\n\n>From noon.")
+    + mail("\nNoon.", "Lunch?")
+    + mail("Received: by home; 5 Jan 2027 09:00 -0500\n\nShelter opxn.", "bulletin 42 de w1aw")
     + "From gateway@example.org\nSubject: Bulletin 42 de W1AW\n\nShelter open.\n\n>From noon.\n\n"
     + "From gateway@example.org\nSubject: Bulletin 43 de W1AW\n\n"
   report = """
@@ -57,7 +66,7 @@ test "copies merge, and other mail is listed" with scenarios {
 
 test "a record lists its paths, and keeps a copy whose trace is damaged" with scenarios {
   contents = ["A*,B*", "A,B*", "a*, b*", "A*,?"]
-    .map(hops => mail("Bulletin 1 de W1AW", "X-Gateway-Trace: {hops}\n\nHi"))
+    .map(hops => mail("X-Gateway-Trace: {hops}\n\nHi", "Bulletin 1 de W1AW"))
     .join("")
   report = """
     Bulletin 1 from W1AW: 4 copies
@@ -75,17 +84,13 @@ test "a record lists its paths, and keeps a copy whose trace is damaged" with sc
   expect_report(contents, report, exit_code: 1)
 }
 
-fn mail_with_log(trace: Str, log: Str) -> Text {
-  mail(
-    "Bulletin 1 de W1AW",
-    "X-Gateway-Trace: {trace}\nContent-Type: multipart/mixed; boundary=b\n\n--b\n\nHi\n"
-      + "--b\nContent-Type: text/plain; name=hops.log\n\n{log}\n--b--",
-  )
-}
-
 test "a hop log is checked against the trace, and is no part of the text" with scenarios {
-  contents =
-    mail_with_log("A*,B", "A used") + mail_with_log("C*", "D used") + mail_with_log("E*", "E")
+  contents = [("A*,B", "A used"), ("C*", "D used"), ("E*", "E")]
+    .map(((hops, log)) => {
+      parts = multipart("mixed", ["\nHi", "Content-Type: text/plain; name=hops.log\n\n{log}"])
+      mail("X-Gateway-Trace: {hops}\n{parts}", "Bulletin 1 de W1AW")
+    })
+    .join("")
   report = """
     Bulletin 1 from W1AW: 3 copies
       Earliest arrival: 2027-01-05T15:00:00Z (message 1)
@@ -105,13 +110,6 @@ test "a hop log is checked against the trace, and is no part of the text" with s
   expect_report(contents, report, exit_code: 1)
 }
 
-// A copy of bulletin 42 that's stored at 14:`minute`. `rest` begins with more of its header.
-fn copy_at(minute: Int, rest: Str) -> Text {
-  "From gw@example.org Tue Jan  5 14:{minute.zero_pad(2)}:00 2027\n"
-    + "Subject: Bulletin 42 de W1AW\n{rest}\n\n"
-}
-
-const trace_header = "X-Gateway-Trace: K1ABC*,N2XYZ*\n"
 const shelter = "Content-Type: text/plain\n\nShelter open."
 
 test "a hop log is found whatever else is in its name" with scenarios {
@@ -119,10 +117,16 @@ test "a hop log is found whatever else is in its name" with scenarios {
   log = file("text/plain", "Hop.log", "KB1DEF used\nWIDE2-1 unused")
   workshops = file("text/plain", "workshops.txt", "First aid at noon.")
   last_hop = file("text/plain", "last-hop.txt", "Signal weak.")
-  contents = copy_at(5, trace_header + multipart("mixed", [shelter, void_log]))
-    + copy_at(6, "X-Gateway-Trace: KB1DEF*\n" + multipart("mixed", [shelter, log]))
-    + copy_at(7, multipart("mixed", [shelter, file("text/plain", "hoplog42.txt", "W3QRS used")]))
-    + copy_at(8, "X-Gateway-Trace: W3QRS*\n" + multipart("mixed", [shelter, workshops, last_hop]))
+  contents = mail(trace_header + multipart("mixed", [shelter, void_log]), at: "14:05")
+    + mail("X-Gateway-Trace: KB1DEF*\n" + multipart("mixed", [shelter, log]), at: "14:06")
+    + mail(
+      multipart("mixed", [shelter, file("text/plain", "hoplog42.txt", "W3QRS used")]),
+      at: "14:07",
+    )
+    + mail(
+      "X-Gateway-Trace: W3QRS*\n" + multipart("mixed", [shelter, workshops, last_hop]),
+      at: "14:08",
+    )
   report = """
     Bulletin 42 from W1AW: 4 copies
       Earliest arrival: 2027-01-05T14:05:00Z (message 1)
@@ -155,7 +159,7 @@ test "a radio hop may say via in place of with" with scenarios {
     "from K1ABC via AX25; Tue, 5 Jan 2027 14:12:00 +0000\n"
       + "Received: by K1ABC with AX25; Tue, 5 Jan 2027 14:10:00 +0000",
   ]
-  contents = stamps.map(stamp => copy_at(15, "Received: {stamp}\n\nShelter open.")).join("")
+  contents = stamps.map(stamp => mail("Received: {stamp}\n\nShelter open.", at: "14:15")).join("")
   report = """
     Bulletin 42 from W1AW: 3 copies
       Earliest arrival: 2027-01-05T14:05:00Z (message 1)
@@ -181,12 +185,15 @@ fn beside_html(plain: Str, html: Str) -> Text {
 }
 
 test "HTML is compared if the plain version is an encoded blank" with scenarios {
-  contents = copy_at(5, beside_html("Content-Transfer-Encoding: base64\n\nDQo=", "<p>150 beds</p>"))
-    + copy_at(
-      6,
+  contents = mail(
+    beside_html("Content-Transfer-Encoding: base64\n\nDQo=", "<p>150 beds</p>"),
+    at: "14:05",
+  )
+    + mail(
       beside_html("Content-Transfer-Encoding: quoted-printable\n\n=20", "<p>15 beds</p>"),
+      at: "14:06",
     )
-    + copy_at(7, beside_html("\n", "<p>150 beds</p>"))
+    + mail(beside_html("\n", "<p>150 beds</p>"), at: "14:07")
   report = """
     Bulletin 42 from W1AW: 3 copies
       Earliest arrival: 2027-01-05T14:05:00Z (message 1)
@@ -209,13 +216,13 @@ test "parts that aren't read are named at the end of the record" with scenarios 
   logo = "Content-Type: image/png\n\nPNG"
   wrapped = "Content-Type: message/rfc822\n\nSubject: Bulletin 42 de W1AW\n"
     + "X-Gateway-Trace: K1ABC,N2XYZ*\n\nShelter shut."
-  contents = copy_at(5, trace_header + multipart("mixed", [shelter, form]))
-    + copy_at(
-      6,
+  contents = mail(trace_header + multipart("mixed", [shelter, form]), at: "14:05")
+    + mail(
       trace_header + multipart("mixed", [shelter, "{logo} one", other_form, "{logo} two"]),
+      at: "14:06",
     )
-    + copy_at(7, trace_header + multipart("mixed", [shelter, blank_form]))
-    + copy_at(8, multipart("mixed", ["Content-Type: text/plain\n", wrapped]))
+    + mail(trace_header + multipart("mixed", [shelter, blank_form]), at: "14:07")
+    + mail(multipart("mixed", ["Content-Type: text/plain\n", wrapped]), at: "14:08")
   report = """
     Bulletin 42 from W1AW: 4 copies
       Earliest arrival: 2027-01-05T14:05:00Z (message 1)
@@ -237,7 +244,7 @@ test "parts that aren't read are named at the end of the record" with scenarios 
 test "copies that differ only in an invalid byte are told apart" with scenarios {
   header = "Content-Type: text/plain; charset=utf-8\nContent-Transfer-Encoding: quoted-printable"
   contents = ["=E9", "=E8", "=E9"]
-    .map(noise => mail("Bulletin 1 de W1AW", "{header}\n\nCaf{noise} =1B\\\n73"))
+    .map(noise => mail("{header}\n\nCaf{noise} =1B\\\n73", "Bulletin 1 de W1AW"))
     .join("")
   report = """
     Bulletin 1 from W1AW: 3 copies
@@ -258,8 +265,8 @@ test "copies that differ only in an invalid byte are told apart" with scenarios 
 }
 
 test "copies that differ only in a control character are printed differently" with scenarios {
-  contents = copy_at(5, "{trace_header}\nShelter open.\n15\u{7} beds")
-    + copy_at(6, "{trace_header}\nShelter open.\n15\u{1a} beds")
+  contents = mail("{trace_header}\nShelter open.\n15\u{7} beds", at: "14:05")
+    + mail("{trace_header}\nShelter open.\n15\u{1a} beds", at: "14:06")
   report = """
     Bulletin 42 from W1AW: 2 copies
       Earliest arrival: 2027-01-05T14:05:00Z (message 1)
@@ -284,7 +291,7 @@ test "a station of several words needs its header" with scenarios {
   subject = "Bulletin 7 from Shelter 1: Flood"
   rest = "{trace_header}\nShelter open."
   contents =
-    mail(subject, rest) + mail(subject, "X-Bulletin-Number: 7\nX-Origin-Station: Shelter 1\n{rest}")
+    mail(rest, subject) + mail("X-Bulletin-Number: 7\nX-Origin-Station: Shelter 1\n{rest}", subject)
   report = """
     Bulletin 7 from Shelter 1: 1 copy
       Earliest arrival: 2027-01-05T15:00:00Z (message 2)
@@ -333,7 +340,7 @@ test "an empty mailbox has no bulletins" with scenarios {
 }
 
 test "mail can't command the terminal, or forge a line of the report" with scenarios {
-  contents = mail("Bulletin 1 de W1AW", "\n\u{1b}[2J\tok") + mail("=?utf-8?Q?a=0Ab?=", "")
+  contents = mail("\n\u{1b}[2J\tok", "Bulletin 1 de W1AW") + mail("", "=?utf-8?Q?a=0Ab?=")
   with_mailbox(contents, () => {
     report = run_command("net.mbox").stdout
     expect report.contains("    | \u{fffd}[2J\tok\n") and report.contains("\"a\u{fffd}b\"")
@@ -341,15 +348,15 @@ test "mail can't command the terminal, or forge a line of the report" with scena
 }
 
 test "a Content-Length can't hide the next message" with scenarios {
-  hidden = mail("Bulletin 2 de W1AW", "\nHidden")
+  hidden = mail("\nHidden", "Bulletin 2 de W1AW")
   size = "Hi\n\n".size + hidden.size - each(0, 1)
-  with_mailbox(mail("Bulletin 1 de W1AW", "Content-Length: {size}\n\nHi") + hidden, () => {
+  with_mailbox(mail("Content-Length: {size}\n\nHi", "Bulletin 1 de W1AW") + hidden, () => {
     expect run_command("net.mbox").stdout.contains("2 messages: 2 copies of 2 bulletins")
   })
 }
 
 test "a message whose separator has no date isn't taken for part of the one before" with scenarios {
-  contents = mail("Bulletin 1 de W1AW", "\nHi")
+  contents = mail("\nHi", "Bulletin 1 de W1AW")
     + "From MAILER-DAEMON\nSubject: Bulletin 1 de W1AW\nX-Gateway-Trace: A*\n\nHi\n\n"
     + "From root\nSubject: Lunch?\n\nNoon.\n"
   report = """
@@ -372,8 +379,8 @@ test "a message whose separator has no date isn't taken for part of the one befo
 
 test "exports that each begin with a byte order mark can be joined" with scenarios {
   exports = [
-    copy_at(5, "{trace_header}\nShelter open."),
-    copy_at(10, "X-Gateway-Trace: KB1DEF*\n\nShelter open."),
+    mail("{trace_header}\nShelter open.", at: "14:05"),
+    mail("X-Gateway-Trace: KB1DEF*\n\nShelter open.", at: "14:10"),
     "From MAILER-DAEMON\nSubject: Bulletin 42 de W1AW\nX-Gateway-Trace: W3QRS*\n\nShelter open.\n\n",
   ]
   report = """
@@ -393,7 +400,7 @@ test "exports that each begin with a byte order mark can be joined" with scenari
 }
 
 test "a dash reads standard input" with scenarios {
-  contents = mail("Bulletin 1 de W1AW", "\nHi")
+  contents = mail("\nHi", "Bulletin 1 de W1AW")
   with_mailbox(contents, () => {
     expect run_command("-", input: contents) == run_command("net.mbox")
   })
@@ -421,19 +428,12 @@ test "a reader that goes away ends the tool with 141" with scenarios {
   })
 }
 
-// A copy of bulletin 42 that's stored at `clock`. `rest` begins with more of its header.
-fn stored_at(clock: Str, rest: Str) -> Text {
-  "From gw@example.org Tue Jan  5 {clock}:00 2027\nSubject: Bulletin 42 de W1AW\n{rest}\n\n"
-}
-
-const with_bbs = "--bbs net.mbox"
-
 const two_boards =
   "R:270105/1455Z @:N2XYZ.#NY.USA.NOAM #:123 [Albany]\nR:270105/1410Z 4471@K1ABC.#CT.USA.NOAM\n"
 
 test "without --bbs, routing lines are text" with scenarios {
-  contents = stored_at("15:00", "\n{two_boards}\nShelter open.")
-    + stored_at("14:20", "X-Gateway-Trace: KB1DEF*\n\nR:12 cots\n\nShelter open.")
+  contents = mail("\n{two_boards}\nShelter open.")
+    + mail("X-Gateway-Trace: KB1DEF*\n\nR:12 cots\n\nShelter open.", at: "14:20")
   report = """
     Bulletin 42 from W1AW: 2 copies
       Earliest arrival: 2027-01-05T14:20:00Z (message 2)
@@ -458,10 +458,10 @@ test "without --bbs, routing lines are text" with scenarios {
 
 test "a damaged block stays in the text, and its copy confirms nothing" with scenarios {
   damaged = "R:270105/1455Z @:N2XYZ\nR:270105/1410Z @:K1ABC\nR;270105/1400Z @:W1AW\n"
-  contents = stored_at("15:00", "\nR:270105/1430Z @:W3QRS\n\nShelter open.")
-    + stored_at("15:01", "{trace_header}\n{damaged}\nShelter open.")
-    + stored_at("15:02", "\nR:270105/1430Z @:KB1DEF\nShelter open.")
-    + stored_at("15:03", "X-Gateway-Trace: W3QRS*\n\nShelter open.")
+  contents = mail("\nR:270105/1430Z @:W3QRS\n\nShelter open.")
+    + mail("{trace_header}\n{damaged}\nShelter open.", at: "15:01")
+    + mail("\nR:270105/1430Z @:KB1DEF\nShelter open.", at: "15:02")
+    + mail("X-Gateway-Trace: W3QRS*\n\nShelter open.", at: "15:03")
   report = """
     Bulletin 42 from W1AW: 4 copies
       Earliest arrival: 2027-01-05T15:00:00Z (message 1)
@@ -493,12 +493,12 @@ test "a block is found in any text once it's decoded, and only at its top" with 
   line = "R:270105/1430Z @:W3QRS"
   attached = file("text/plain", "bulletin.txt", "{line}\n\nShelter open.\n")
   noisy = "R:270105/1430Z @:VE2ABC.#MTL.QC.CAN.NOAM [Montr=E9al]"
-  contents = stored_at("15:00", "{quoted}\n{noisy}\n\nShelter open.")
-    + stored_at("15:01", "Content-Transfer-Encoding: base64\n\n{base64}")
-    + stored_at("15:02", multipart("mixed", ["\n", attached]))
-    + stored_at("15:03", "\n{line}\n\nShelter open.\n\nR:270105/1400Z @:K1ABC")
-    + stored_at("15:04", "\n{line}")
-    + stored_at("15:05", "{quoted}\nR:270105/1430Z @:VE2ABC [Montr=E9al]\n\nShelter op=E8n.")
+  contents = mail("{quoted}\n{noisy}\n\nShelter open.")
+    + mail("Content-Transfer-Encoding: base64\n\n{base64}", at: "15:01")
+    + mail(multipart("mixed", ["\n", attached]), at: "15:02")
+    + mail("\n{line}\n\nShelter open.\n\nR:270105/1400Z @:K1ABC", at: "15:03")
+    + mail("\n{line}", at: "15:04")
+    + mail("{quoted}\nR:270105/1430Z @:VE2ABC [Montr=E9al]\n\nShelter op=E8n.", at: "15:05")
   report = """
     Bulletin 42 from W1AW: 6 copies
       Earliest arrival: 2027-01-05T15:00:00Z (message 1)
@@ -523,11 +523,11 @@ test "a block is found in any text once it's decoded, and only at its top" with 
 
 test "the sender's own line is no hop, if it's at the bottom" with scenarios {
   round_trip = "R:270105/1420 @:W1AW\nR:270105/1410 @:K1ABC\nR:270105/1400 @:W1AW\n"
-  first = stored_at("15:00", "\nR:270105/1400Z @:W1aw.CT.USA.NOAM\n\nShelter open.")
+  first = mail("\nR:270105/1400Z @:W1aw.CT.USA.NOAM\n\nShelter open.")
   contents = first.replace("de W1AW", "de w1aw")
-    + stored_at("15:01", "\nR:270105/1400Z @:W1AW-0\n\nShelter open.")
-    + stored_at("15:02", "\n{round_trip}\nShelter open.")
-    + stored_at("15:03", "X-Gateway-Trace: KB1DEF*\n\nR:270105/1400Z @:W1AW\n\nShelter open.")
+    + mail("\nR:270105/1400Z @:W1AW-0\n\nShelter open.", at: "15:01")
+    + mail("\n{round_trip}\nShelter open.", at: "15:02")
+    + mail("X-Gateway-Trace: KB1DEF*\n\nR:270105/1400Z @:W1AW\n\nShelter open.", at: "15:03")
   report = """
     Bulletin 42 from w1aw: 4 copies
       Earliest arrival: 2027-01-05T15:00:00Z (message 1)
@@ -550,11 +550,11 @@ test "copies that crossed different boards have the same text" with scenarios {
   one_board = "R:270105/1430Z 88@w3qrs.#EPA.PA.USA.NOAM BPQ6.0.24\n"
   quicker = "R:270105/1450Z 124@N2XYZ\nR:270105/1410Z @:K1ABC #:4471\n"
   sender = "R:270105/1400Z @:W1AW.CT.USA.NOAM #:9\n"
-  contents = stored_at("15:00", "\n{two_boards}\nShelter open, 150 beds.")
-    + stored_at("14:40", "\n{one_board}{sender}\nShelter open, 150 beds.")
-    + stored_at("14:20", "X-Gateway-Trace: KB1DEF*\n\nShelter open, 15 beds.")
-    + stored_at("14:25", "X-Gateway-Trace: KB1DEF*\n\nShelter open, 15 beds.")
-    + stored_at("15:10", "\n{quicker}{sender}\nShelter open, 150 beds.")
+  contents = mail("\n{two_boards}\nShelter open, 150 beds.")
+    + mail("\n{one_board}{sender}\nShelter open, 150 beds.", at: "14:40")
+    + mail("X-Gateway-Trace: KB1DEF*\n\nShelter open, 15 beds.", at: "14:20")
+    + mail("X-Gateway-Trace: KB1DEF*\n\nShelter open, 15 beds.", at: "14:25")
+    + mail("\n{quicker}{sender}\nShelter open, 150 beds.", at: "15:10")
   report = """
     Bulletin 42 from W1AW: 5 copies
       Earliest arrival: 2027-01-05T14:20:00Z (message 3)
@@ -575,15 +575,12 @@ test "copies that crossed different boards have the same text" with scenarios {
 
 test "a block confirms, agrees and disagrees as a hop log does" with scenarios {
   void_log = "Content-Type: text/x-hop-log\n\nK1ABC unused\nN1GHI used\n"
-  contents = stored_at(
-    "15:00",
-    "X-Gateway-Trace: K1ABC*,N2XYZ*,WIDE2-1\n\n{two_boards}\nShelter open.",
-  )
-    + stored_at("15:01", "X-Gateway-Trace: KB1DEF*\n\nR:270105/1430Z @:W3QRS\n\nShelter open.")
-    + stored_at("15:02", multipart("mixed", [
-      "\nR:270105/1430Z @:N1GHI\n\nShelter open.\n",
-      void_log,
-    ]))
+  contents = mail("X-Gateway-Trace: K1ABC*,N2XYZ*,WIDE2-1\n\n{two_boards}\nShelter open.")
+    + mail("X-Gateway-Trace: KB1DEF*\n\nR:270105/1430Z @:W3QRS\n\nShelter open.", at: "15:01")
+    + mail(
+      multipart("mixed", ["\nR:270105/1430Z @:N1GHI\n\nShelter open.\n", void_log]),
+      at: "15:02",
+    )
   report = """
     Bulletin 42 from W1AW: 3 copies
       Earliest arrival: 2027-01-05T15:00:00Z (message 1)
@@ -611,9 +608,7 @@ test "a record gives its slowest leg, and the copies whose clocks run backward" 
     "R:270105/1400Z @:N2XYZ\nR:270104/1330Z @:W3QRS\nR:270109/1400Z @:W1AW",
     "R:270229/1400Z @:W3QRS\nR:270105/1400Z @:W1AW",
   ]
-  contents = List
-      .filled_by(4, at => stored_at("15:0{at}", "\n{tops[at]}\n\nShelter open."))
-      .join("")
+  contents = List.filled_by(4, at => mail("\n{tops[at]}\n\nShelter open.", at: "15:0{at}")).join("")
     + "From MAILER-DAEMON\nSubject: Bulletin 43 de W1AW\n\n"
     + "R:270105/1400Z @:K1ABC\nR:270105/1400Z @:W1AW\n\nRoad shut.\n\n"
   report = """
@@ -647,7 +642,7 @@ test "a leg may span the whole century, in either direction" with scenarios {
     (last + first, "  Slowest leg: A to B, 52595999 min (message 1)"),
     (first + last, "  Clock runs backward: message 1"),
   )
-  with_mailbox(stored_at("15:00", "\n{top}"), () => {
+  with_mailbox(mail("\n{top}"), () => {
     expect run_command(with_bbs).stdout.contains("* (message 1)\n{line}\n  Text")
   })
 }
@@ -667,24 +662,12 @@ test "a plain version that's only a block isn't blank, so its HTML isn't compare
 
     1 message: 1 copy of 1 bulletin, 0 unreadable
     """
-  expect_report(
-    stored_at("15:00", versions),
-    report,
-    args: each(with_bbs, "--bbs --brief net.mbox"),
-  )
+  expect_report(mail(versions), report, args: each(with_bbs, "--bbs --brief net.mbox"))
 }
 
-const with_brief = "--brief net.mbox"
 const beds = "\nShelter open, 150 beds."
 
-// A copy for each trace, which has no header for it if it's empty.
-fn copies_through(traces: [Str]) -> Text {
-  traces
-    .map(
-      hops => stored_at("15:00", if hops == "" { beds } else { "X-Gateway-Trace: {hops}\n{beds}" })
-    )
-    .join("")
-}
+fn traced(hops: Str) -> Text { "X-Gateway-Trace: {hops}\n{beds}" }
 
 // The report on `count` copies that differ only in their routes, which `lines` are about.
 fn report_listing(count: Int, lines: [Str]) -> Text {
@@ -701,7 +684,8 @@ fn report_listing(count: Int, lines: [Str]) -> Text {
 }
 
 test "paths that differ only in unused aliases share a line, but only with --brief" with scenarios {
-  contents = copies_through(["K1ABC*,WIDE2-1", "K1ABC*,N2XYZ*", "K1ABC*", "k1abc*,wide1-1,Wide2-2"])
+  traces = ["K1ABC*,WIDE2-1", "K1ABC*,N2XYZ*", "K1ABC*", "k1abc*,wide1-1,Wide2-2"]
+  contents = mails(traces.map(traced))
   (args, report) = each(
     (
       with_brief,
@@ -724,13 +708,14 @@ test "paths that differ only in unused aliases share a line, but only with --bri
 }
 
 test "--brief keeps a used alias, and an unused hop that isn't one" with scenarios {
-  contents = copies_through([
+  traces = [
     "K1ABC*,RELAY,WIDE,TRACE3-3,WIDE2",
     "K1ABC*,WIDE1*,WIDE2-1",
     "K1ABC*,WIDE2-1,W3QRS",
     "K1ABC*,WIDE2-15,WIDE22,WIDEN",
     "K1ABC*,W3QRS,RELAY-1",
-  ])
+  ]
+  contents = mails(traces.map(traced))
   report = report_listing(5, [
     "    confirmed    K1ABC* (message 1)",
     "    confirmed    K1ABC*,WIDE1* (message 2)",
@@ -741,7 +726,7 @@ test "--brief keeps a used alias, and an unused hop that isn't one" with scenari
 }
 
 test "a path of only unused aliases is direct, which isn't the same as no path" with scenarios {
-  contents = copies_through(["WIDE1-1,WIDE2-2", "", "DIRECT,WIDE2-1", "WIDE2-1"])
+  contents = mails([traced("WIDE1-1,WIDE2-2"), beds, traced("DIRECT,WIDE2-1"), traced("WIDE2-1")])
   report = report_listing(4, [
     "    confirmed    direct (messages 1, 4)",
     "    confirmed    DIRECT (message 3)",
@@ -753,13 +738,14 @@ test "a path of only unused aliases is direct, which isn't the same as no path" 
 }
 
 test "--brief never puts a void path on a confirmed line" with scenarios {
-  contents = copies_through([
+  traces = [
     "WIDE1-1,K1ABC*",
     "K1ABC*",
     "WIDE1-1,K1ABC*,WIDE2-1",
     "W3QRS,WIDE1-1,K1ABC*",
     "W3QRS,K1ABC*,RELAY",
-  ])
+  ]
+  contents = mails(traces.map(traced))
   report = report_listing(5, [
     "    void         WIDE1-1,K1ABC* (messages 1, 3)",
     "    confirmed    K1ABC* (message 2)",
@@ -779,7 +765,7 @@ test "a shared line is confirmed if any of its paths was, and damage is still na
       "Content-Type: text/plain\n{beds}",
       "Content-Type: text/x-hop-log\n\n{log}",
     ])
-    stored_at("15:00", "X-Gateway-Trace: {hops}\n{parts}")
+    mail("X-Gateway-Trace: {hops}\n{parts}")
   })
 
   report = report_listing(3, [
@@ -793,8 +779,8 @@ test "a shared line is confirmed if any of its paths was, and damage is still na
 }
 
 test "--brief and --bbs go together, in either order" with scenarios {
-  contents = stored_at("15:00", "X-Gateway-Trace: K1ABC*,N2XYZ*,WIDE2-1\n\n{two_boards}{beds}")
-    + copies_through(["K1ABC*,N2XYZ*,RELAY"])
+  contents = mail("X-Gateway-Trace: K1ABC*,N2XYZ*,WIDE2-1\n\n{two_boards}{beds}")
+    + mail(traced("K1ABC*,N2XYZ*,RELAY"))
   report = report_listing(2, [
     "    confirmed    K1ABC*,N2XYZ* (messages 1, 2)",
     "  Slowest leg: K1ABC to N2XYZ, 45 min (message 1)",
@@ -835,9 +821,6 @@ const void_log_report = """
   3 messages: 3 copies of 1 bulletin, 0 unreadable
   """
 
-// A copy for each of `rests`, which begins with more of its header.
-fn copies_of(rests: [Text]) -> Text { rests.map(rest => stored_at("15:00", rest)).join("") }
-
 test "a body that has a name and a uuencoded file is compared once" with scenarios {
   names = [
     "Content-Disposition: inline; filename=b.txt\n",
@@ -845,7 +828,7 @@ test "a body that has a name and a uuencoded file is compared once" with scenari
     "",
   ]
   rests = names.map(name => "X-Gateway-Trace: K1ABC*\n{name}\n{body_with_log}")
-  expect_report(copies_of(rests), void_log_report)
+  expect_report(mails(rests), void_log_report)
 }
 
 test "a file among a body's versions is compared after the body" with scenarios {
@@ -876,7 +859,7 @@ test "a file among a body's versions is compared after the body" with scenarios 
 
     4 messages: 4 copies of 1 bulletin, 0 unreadable
     """
-  expect_report(copies_of(rests), report)
+  expect_report(mails(rests), report)
 }
 
 test "a uuencoded hop log is found in a body that has a transfer encoding" with scenarios {
@@ -885,7 +868,7 @@ test "a uuencoded hop log is found in a body that has a transfer encoding" with 
     "Content-Transfer-Encoding: quoted-printable\n\n{body_with_log.replace("=", "=3D")}",
     encoded("{body_with_log}\n", :base64),
   ]
-  expect_report(copies_of(rests.map(rest => "X-Gateway-Trace: K1ABC*\n{rest}")), void_log_report)
+  expect_report(mails(rests.map(rest => "X-Gateway-Trace: K1ABC*\n{rest}")), void_log_report)
 }
 
 test "a named body in any transfer encoding has its block and its hop log" with scenarios {
@@ -907,14 +890,14 @@ test "a named body in any transfer encoding has its block and its hop log" with 
 
     3 messages: 3 copies of 1 bulletin, 0 unreadable
     """
-  expect_report(copies_of(rests), report, args: "--bbs {with_brief}")
+  expect_report(mails(rests), report, args: "--bbs {with_brief}")
 }
 
 test "a UTF-16 body is the same text in quoted-printable as in base64" with scenarios {
   rests = ["quoted-printable\n\nO=00K=00=", "base64\n\nTwBLAA=="].map(
     rest => "Content-Type: text/plain; charset=utf-16le\nContent-Transfer-Encoding: {rest}"
   )
-  with_mailbox(copies_of(rests).replace("\n", each("\n", "\r\n")), () => {
+  with_mailbox(mails(rests).replace("\n", each("\n", "\r\n")), () => {
     expect run_command("net.mbox").stdout.contains("  Text (messages 1, 2):\n    | OK\n\n")
   })
 }
@@ -937,7 +920,7 @@ test "words below a cut file are text, even if an end line follows" with scenari
 
     3 messages: 3 copies of 1 bulletin, 0 unreadable
     """
-  expect_report(copies_of(["\n{many}", "\n{few}", encoded("{many}\n", :base64)]), report)
+  expect_report(mails(["\n{many}", "\n{few}", encoded("{many}\n", :base64)]), report)
 }
 
 test "a hop log that's cut off is unreadable, even at its first line" with scenarios {
@@ -969,7 +952,7 @@ test "a hop log that's cut off is unreadable, even at its first line" with scena
 
     2 messages: 2 copies of 1 bulletin, 0 unreadable
     """
-  expect_report(copies_of(rests), report, exit_code: 1)
+  expect_report(mails(rests), report, exit_code: 1)
 }
 
 test "punctuation around AX25 drops no hop, and more joined on is unreadable" with scenarios {
@@ -992,7 +975,7 @@ test "punctuation around AX25 drops no hop, and more joined on is unreadable" wi
 
     5 messages: 5 copies of 1 bulletin, 0 unreadable
     """
-  expect_report(copies_of(rests), report, exit_code: 1)
+  expect_report(mails(rests), report, exit_code: 1)
 }
 
 test "punctuation in a subject doesn't split a bulletin" with scenarios {
@@ -1004,7 +987,7 @@ test "punctuation in a subject doesn't split a bulletin" with scenarios {
     ("Bulletin 42 de W1AW- Flood", 150),
     ("Bulletin 42 de W1AW...Flood", 150),
     ("Bulletin 42 de W1AW…", 150),
-  ].map(((subject, count)) => mail(subject, "\n{count} beds"))
+  ].map(((subject, count)) => mail("\n{count} beds", subject))
   report = """
     Bulletin 42 from W1AW: 7 copies
       Earliest arrival: 2027-01-05T15:00:00Z (message 1)
@@ -1020,10 +1003,10 @@ test "punctuation in a subject doesn't split a bulletin" with scenarios {
 }
 
 test "marks that are part of a number or a station stay, and so do a header's" with scenarios {
-  contents = mail("Bulletin #42[a] de W1AW", "\n150 beds")
-    + mail("Bulletin 4? de W1AW", "\n150 beds")
-    + mail("Bulletin 42 de 'W1AW-7'", "\n150 beds")
-    + mail("Bulletin 42 de W1AW", "X-Bulletin-Number: #42\n\n150 beds")
+  contents = mail("\n150 beds", "Bulletin #42[a] de W1AW")
+    + mail("\n150 beds", "Bulletin 4? de W1AW")
+    + mail("\n150 beds", "Bulletin 42 de 'W1AW-7'")
+    + mail("X-Bulletin-Number: #42\n\n150 beds")
   var report = ""
   for at, id in ["42[a] from W1AW", "4? from W1AW", "42 from W1AW-7", "#42 from W1AW"] {
     report += "Bulletin {id}: 1 copy\n  Earliest arrival: 2027-01-05T15:00:00Z (message {at + 1})\n"
