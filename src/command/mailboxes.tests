@@ -57,3 +57,32 @@ test "exports that each begin with a byte order mark can be joined" with scenari
     """
   expect_report(exports.map(contents => "\u{feff}{contents}").join(""), report)
 }
+
+test "a separator may be undated or in mid-line, and a body's From line is none" with scenarios {
+  quoted = "\nShelter open.\n\n>From noon on."
+  contents = mail("X-Gateway-Trace: K1ABC*\nContent-Length: 159\n{quoted}")
+    + mail("X-Gateway-Trace: N2XYZ*\n\nShelter open.\n\nFrom noon on.")
+    + mail("X-Gateway-Trace: KB1DEF*\n\nShelter op").trim_end()
+    + mail("X-Gateway-Trace: W3QRS*\n{quoted}")
+    + "From root\nSubject: Bulletin 42 de W1AW\n{quoted}\n\n"
+  report = """
+    Bulletin 42 from W1AW: 4 copies
+      Earliest arrival: 2027-01-05T15:00:00Z (message 1)
+      No arrival time: message 5
+      Paths:
+        confirmed    K1ABC* (message 1)
+        confirmed    N2XYZ* (message 2)
+        confirmed    W3QRS* (message 4)
+      No path: message 5
+      Text (messages 1, 2, 4, 5):
+        | Shelter open.
+        |
+        | From noon on.
+
+    Unreadable messages:
+      message 3 "Bulletin 42 de W1AW": it's cut short, in its header or in the middle of a line
+
+    5 messages: 4 copies of 1 bulletin, 1 unreadable
+    """
+  expect_report(contents, report, exit_code: 1)
+}

@@ -135,3 +135,34 @@ test "a hop log is found whatever else is in its name" with scenarios {
     """
   expect_report(contents, report)
 }
+
+test "a comment in a Received header is no hop, and an unclear hop is unreadable" with scenarios {
+  middles = [
+    "from K1ABC (heard by KB1DEF) by N2XYZ with (AX25)",
+    "by N2XYZ via (2m) AX25",
+    "by mail.example.org with ESMTP (AX25)",
+    "from K1ABC (relay by N2XYZ with AX25",
+    "by N2XYZ with KISS/AX25",
+    "from K1ABC by with AX25",
+  ]
+  contents = mails(middles.map(middle => {
+    "Received: by W3QRS with AX25; Tue, 5 Jan 2027 09:20:00 -0500 (EST)\n"
+      + "Received: {middle}; Tue, 5 Jan 2027 14:10:00 +0000\n"
+      + "Received: by K1ABC with AX25; Tue, 5 Jan 2027 14:00:00 +0000\n\nShelter open."
+  }))
+
+  report = """
+    Bulletin 42 from W1AW: 6 copies
+      Earliest arrival: 2027-01-05T14:20:00Z (message 1)
+      Paths:
+        confirmed    K1ABC*,N2XYZ*,W3QRS* (messages 1, 2)
+        confirmed    K1ABC*,W3QRS* (message 3)
+      No path: messages 4, 5, 6
+      Unreadable trace: messages 4, 5, 6
+      Text (messages 1, 2, 3, 4, 5, 6):
+        | Shelter open.
+
+    6 messages: 6 copies of 1 bulletin, 0 unreadable
+    """
+  expect_report(contents, report, exit_code: 1)
+}

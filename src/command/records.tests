@@ -1,6 +1,6 @@
 // Which record each message lands in.
 import server/scenarios
-import ../main { expect_report, mail, trace_header }
+import ../main { expect_report, mail, mails, trace_header }
 
 test "copies merge, and other mail is listed" with scenarios {
   contents = mail("\nShelter open.\n\n>From noon.")
@@ -90,4 +90,75 @@ test "marks that are part of a number or a station stay, and so do a header's" w
   }
 
   expect_report(contents, "{report}4 messages: 4 copies of 4 bulletins, 0 unreadable")
+}
+
+test "an unreadable message is listed with its reason" with scenarios {
+  cut_file = "begin 644 notes.txt\nM0G)I;F<@8V]T<RP@8FQA;FME=',@86YD('=A=&5R('1O('1H92!E87-T(&1O"
+  contents = mails([
+    "X-Gateway-Trace: K1ABC*\n\nShelter open.",
+    "X-Bulletin-Number: 42\nX-Bulletin-Number: 43\n\nShelter open.",
+    "X-Origin-Station: =?utf-8?Q?W1=FFW?=\n\nShelter open.",
+    "Content-Type: multipart/mixed; boundary=b\n\n--b\n\nShelter open.",
+    "X-Gateway-Trace: N2XYZ*\n\nShelter open.\n{cut_file}",
+    "X-Gateway-Trace: W3QRS*\n\nShelter op",
+  ]).trim_end()
+  report = """
+    Bulletin 42 from W1AW: 1 copy
+      Earliest arrival: 2027-01-05T15:00:00Z (message 1)
+      Paths:
+        confirmed    K1ABC* (message 1)
+      Text (message 1):
+        | Shelter open.
+
+    Unreadable messages:
+      message 2 "Bulletin 42 de W1AW": it gives more than one bulletin number or originating station
+      message 3 "Bulletin 42 de W1AW": its bulletin number or originating station is garbled
+      message 4 "Bulletin 42 de W1AW": its headers or MIME parts are malformed or cut short
+      message 5 "Bulletin 42 de W1AW": its text can't be decoded
+      message 6 "Bulletin 42 de W1AW": it's cut short, in its header or in the middle of a line
+
+    6 messages: 1 copy of 1 bulletin, 5 unreadable
+    """
+  expect_report(contents, report, exit_code: 1)
+}
+
+test "a subject names a bulletin only if it begins with a number and a whole station"
+    with scenarios {
+  subjects = [
+    "[net] BULLETIN # 42 from - W1AW - Flood",
+    "Bulletin 42 de (w1aw)(corrected)",
+    "Bulletin 042 de W1AW",
+    "Bulletin 7 de \"EOC\": Flood",
+    "Re: Bulletin 42 de W1AW",
+    "Bulletin 7 de EOC Flood",
+    "Bulletin 42 de : K1ABC is down",
+  ]
+  contents = subjects.map(subject => mail("\nShelter open.", subject)).join("")
+  report = """
+    Bulletin 42 from W1AW: 2 copies
+      Earliest arrival: 2027-01-05T15:00:00Z (message 1)
+      No path: messages 1, 2
+      Text (messages 1, 2):
+        | Shelter open.
+
+    Bulletin 042 from W1AW: 1 copy
+      Earliest arrival: 2027-01-05T15:00:00Z (message 3)
+      No path: message 3
+      Text (message 3):
+        | Shelter open.
+
+    Bulletin 7 from EOC: 1 copy
+      Earliest arrival: 2027-01-05T15:00:00Z (message 4)
+      No path: message 4
+      Text (message 4):
+        | Shelter open.
+
+    Unreadable messages:
+      message 5 "Re: Bulletin 42 de W1AW": it doesn't give both a bulletin number and an originating station
+      message 6 "Bulletin 7 de EOC Flood": it doesn't give both a bulletin number and an originating station
+      message 7 "Bulletin 42 de : K1ABC is down": it doesn't give both a bulletin number and an originating station
+
+    7 messages: 4 copies of 3 bulletins, 3 unreadable
+    """
+  expect_report(contents, report, exit_code: 1)
 }

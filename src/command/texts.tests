@@ -161,3 +161,37 @@ test "mail can't command the terminal, or forge a line of the report" with scena
     expect report.contains("    | \u{fffd}[2J\tok\n") and report.contains("\"a\u{fffd}b\"")
   })
 }
+
+test "one version of the body comes first in the text, wherever the message has it" with scenarios {
+  supplies = file("text/plain", "supplies.txt", "Bring cots.")
+  page = multipart("related", [
+    "Content-Type: text/html\n\n<p>Shelter open.</p>",
+    "Content-Type: image/png; name=logo.png\nContent-ID: <logo>\n\nPNG",
+  ])
+  resource = "Content-Type: text/plain\n\nBring cots."
+  pdf = "Content-Type: application/pdf\n\n%PDF"
+  contents = mails([
+    multipart("mixed", [supplies, shelter]),
+    multipart("mixed", [multipart("alternative", [shelter, page]), supplies]),
+    multipart("related; start=\"<main>\"", [resource, "Content-ID: <main>\n{shelter}"]),
+    multipart("alternative", [shelter, pdf]),
+    multipart("alternative", [pdf, supplies]),
+  ])
+  report = """
+    Bulletin 42 from W1AW: 5 copies
+      Earliest arrival: 2027-01-05T15:00:00Z (message 1)
+      No path: messages 1, 2, 3, 4, 5
+      Text (messages 1, 2, 3):
+        | Shelter open.
+        | Bring cots.
+      Differing text (message 4):
+        | Shelter open.
+      Differing text (message 5):
+        | Bring cots.
+      Not read: logo.png (message 2)
+      Not read: application/pdf (message 5)
+
+    5 messages: 5 copies of 1 bulletin, 0 unreadable
+    """
+  expect_report(contents, report)
+}

@@ -1,7 +1,7 @@
 // Files that are uuencoded in a body.
 import server/scenarios
 import ../main { expect_report, mails, with_brief }
-import ../samples { Transfer, encoded }
+import ../samples { Transfer, encoded, multipart }
 
 // Its hop log says "N2XYZ unused" and "K1ABC used".
 const body_with_log =
@@ -112,4 +112,36 @@ test "a hop log that's cut off is unreadable, even at its first line" with scena
     2 messages: 2 copies of 1 bulletin, 0 unreadable
     """
   expect_report(mails(rests), report, exit_code: 1)
+}
+
+test "real files are taken out of a body, and words that look like one stay" with scenarios {
+  meals = "Meals:\nbegin 0600 UTC\n150 MEALS\nend"
+  stripped_log = "begin 644 hops.log\n:2S%!0D,@=7-E9 I7241%,BTQ('5N=7-E9 H\n\nend"
+  contents = mails([
+    "\n{meals}\n{stripped_log}\n73",
+    "\nbegin 644 sign.txt\n\"-S,`\n`\nend\n{meals}",
+    multipart("alternative", [
+      "Content-Type: text/plain\n\nbegin 644 map.gif\n&1TE&.#EA\n`\nend",
+      "Content-Type: text/html\n\n<p>Shelter open.</p>",
+    ]),
+  ])
+  report = """
+    Bulletin 42 from W1AW: 3 copies
+      Earliest arrival: 2027-01-05T15:00:00Z (message 1)
+      Paths:
+        confirmed    K1ABC*,WIDE2-1 (message 1)
+      No path: messages 2, 3
+      Text (messages 1, 2):
+        | Meals:
+        | begin 0600 UTC
+        | 150 MEALS
+        | end
+        | 73
+      Differing text (message 3):
+        | <p>Shelter open.</p>
+      Not read: map.gif (message 3)
+
+    3 messages: 3 copies of 1 bulletin, 0 unreadable
+    """
+  expect_report(contents, report)
 }
