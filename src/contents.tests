@@ -1,5 +1,4 @@
-import ./audit { Audit }
-import ./mailbox
+import ./mailbox { audit_of_one }
 import ./samples { Transfer, encoded, file, multipart, path_of, uuencoded_file }
 
 // `message` is a header, a blank line and a body.
@@ -27,7 +26,7 @@ fn body_of(passages: [Passage]) -> Text {
 }
 
 // Puts a part alone, or first among other texts. Any later part that has a name is a file.
-fn places_for(part: Str) -> List<Text> {
+fn messages_led_by(part: Str) -> List<Text> {
   others = ["\nSee below.", file("text/plain", "notes.txt", "Noon.")]
   [
     part,
@@ -58,23 +57,16 @@ test "a body is read the same way with a name as without" (
 ) {
   body = body_of(passages)
   for name in ["Content-Disposition: inline; filename=b.txt", "Content-Type: text/plain; name=b"] {
-    named = places_for("{name}\n\n{body}")
-    for at, unnamed in places_for("Content-Type: text/plain\n\n{body}") {
+    named = messages_led_by("{name}\n\n{body}")
+    for at, unnamed in messages_led_by("Content-Type: text/plain\n\n{body}") {
       expect contents_of(named[at], reads_blocks) == contents_of(unnamed, reads_blocks)
     }
   }
 }
 
-// The report is written from the audit alone. This one has a copy with `rest` after its subject.
-fn audit_of(rest: Str, reads_blocks: Bool) -> Audit {
-  mail = "From gw@net\nSubject: Bulletin 1 de W1AW\n{rest}\n"
-  var unread: List<u8>? = copy mail.bytes
-  mailbox.read(() => unread.take(), reads_blocks)
-}
-
 fn multiparts_with(part: Str) -> List<Text> {
   others = ["Content-Type: text/html\n\n<p>15 beds", "\n15 beds"]
-  places_for(part)[1..] + others.map(other => multipart("alternative", [part, other]))
+  messages_led_by(part)[1..] + others.map(other => multipart("alternative", [part, other]))
 }
 
 table Charset | parameter: Str {
@@ -83,6 +75,7 @@ table Charset | parameter: Str {
   utf_16      | "; charset=utf-16le"
 }
 
+// The report is written from the audit alone.
 test "a plain body is read the same way in every transfer encoding" (
   passages: List<Passage>,
   charset: Charset,
@@ -99,11 +92,12 @@ test "a plain body is read the same way in every transfer encoding" (
       :base64 | :uuencode => "\n"
     }
 
-    expect audit_of(alone, reads_blocks) == audit_of("{header}\n{body}", reads_blocks)
+    expect audit_of_one(alone, reads_blocks) == audit_of_one("{header}\n{body}", reads_blocks)
 
     as_it_stands = multiparts_with("{header}\n{body}")
     for at, rest in multiparts_with(header + encoded(body, transfer)) {
-      expect audit_of("{rest}\n", reads_blocks) == audit_of("{as_it_stands[at]}\n", reads_blocks)
+      expect audit_of_one("{rest}\n", reads_blocks)
+        == audit_of_one("{as_it_stands[at]}\n", reads_blocks)
     }
   }
 }

@@ -1,5 +1,5 @@
 import ./contents
-import ./samples { file, path_of, punctuation_marks }
+import ./samples { file, multipart, path_of, punctuation_marks }
 
 fn evidence_of(message: Str) -> Evidence {
   (root, _) = mime.parse(message, mime.Limits {})
@@ -155,11 +155,9 @@ test "AX25 names no radio hop unless it follows with or via" {
   expect evidence_around(stamp) == Evidence { paths: [path_of("A* C*")] }
 }
 
-// Each part is its header, a blank line and its body.
-fn with_parts(parts: [Str]) -> Text {
-  "X-Gateway-Trace: T*\nContent-Type: multipart/mixed; boundary=b\n\n--b\n\nHi\n"
-    + parts.map(part => "--b\n{part}\n").join("")
-    + "--b--\n"
+// A message with a trace and a body, and then these parts.
+fn with_parts(attached: [Str]) -> Text {
+  "X-Gateway-Trace: T*\n{multipart("mixed", ["\nHi"] + attached)}\n"
 }
 
 const log_header = "Content-Type: text/x-hop-log\n"
@@ -218,7 +216,7 @@ test "a hop log has a hop on each line, however it's sent" {
     "{log_header}\n\u{feff}# Log\r\n\r\n a USED 14:02Z\r\nB\tunused\r\n",
     "{log_header}\nA used\rB unused",
     "{log_header}Content-Transfer-Encoding: base64\n\nQSB1c2VkCkIgdW51c2VkCg==",
-    "Content-Type: multipart/mixed; boundary=c\n\n--c\n{log_header}\nA used\nB unused\n--c--",
+    multipart("mixed", ["{log_header}\nA used\nB unused"]),
     "\nbegin 644 hops.log\n002!U<V5D\"D(@=6YU<V5D\"@``\n`\nend\n",
   )
   expect evidence_of(with_parts([part])) == Evidence { paths: [path_of("T*"), path_of("A* B")] }

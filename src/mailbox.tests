@@ -2,13 +2,18 @@ import time
 import ./bulletin { BulletinCopy }
 
 // Reads a mailbox that arrives in pieces of the given size.
-fn audit_of(contents: [u8], piece_size: Size = 4096) -> Audit {
+pub fn audit_of(contents: [u8], piece_size: Size = 4096, reads_blocks: Bool = false) -> Audit {
   var rest = contents
   read(() => {
     piece = rest.first_items(piece_size)
     rest = rest[piece.size..]
     if piece.is_empty() { none } else { copy piece }
-  })
+  }, reads_blocks)
+}
+
+// Reads a mailbox of one copy, which has `rest` after its subject.
+pub fn audit_of_one(rest: Str, reads_blocks: Bool = false) -> Audit {
+  audit_of("From gw@net\nSubject: Bulletin 1 de W1AW\n{rest}\n", reads_blocks: reads_blocks)
 }
 
 // Returns the text of each message, in a mailbox where each is a bulletin of its own.

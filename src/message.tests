@@ -1,6 +1,6 @@
 import time
 import ./relay { Evidence }
-import ./samples { Transfer, encoded, file, multipart, path_of }
+import ./samples { Transfer, encoded, file, multipart, path_of, quoted_text }
 import ./wording { Wording }
 
 const id_header = "X-Bulletin-Number: 42\nX-Origin-Station: W1AW\n"
@@ -43,19 +43,13 @@ test "the text doesn't depend on how it was sent" {
     "Content-Transfer-Encoding: base64\n\nIENhZsOpIG9wZW4KCjcz\n",
     "Content-Type: text/plain; charset=iso-8859-1\nContent-Transfer-Encoding: quoted-printable\n\n"
       + " Caf=E9 op=\nen\n\n73\n",
-    "Content-Type: multipart/alternative; boundary=b\n\n--b\n\n Café open\n\n73\n"
-      + "--b\nContent-Type: text/html\n\n<p>Hi\n--b--\n",
+    multipart("alternative", ["\n Café open\n\n73", "Content-Type: text/html\n\n<p>Hi"]),
   )
   expect copy_of(rest).wording == Wording { text: " Café open\n\n73" }
 }
 
 // `body` is in quoted-printable.
-fn wording_in(charset: Str, body: Str) -> Wording {
-  parameter = if charset.is_empty() { "" } else { "; charset={charset}" }
-  copy_of(
-    "Content-Type: text/plain{parameter}\nContent-Transfer-Encoding: quoted-printable\n\n{body}"
-  ).wording
-}
+fn wording_in(charset: Str, body: Str) -> Wording { copy_of(quoted_text(charset, body)).wording }
 
 test "no two bytes above ASCII are taken for each other, in any charset" {
   charset = each(
@@ -90,16 +84,15 @@ test "noise isn't taken for the character that stands in for it" {
 }
 
 test "noise in an attached text counts too" {
-  start = "Content-Type: multipart/mixed; boundary=b\n\n--b\n\nSee below.\n--b\n"
-    + "Content-Type: text/plain; charset=utf-8; name=42.txt\n"
+  header = "Content-Type: text/plain; charset=utf-8; name=42.txt\n"
     + "Content-Transfer-Encoding: quoted-printable\n\n"
-  expect copy_of("{start}=E9\n--b--\n").wording != copy_of("{start}=E8\n--b--\n").wording
+  expect copy_of(message_with("{header}=E9", :after_body)).wording
+    != copy_of(message_with("{header}=E8", :after_body)).wording
 }
 
 test "attached text counts once, and other files don't count" {
-  rest = "Content-Type: multipart/mixed; boundary=b\n\n--b\n\nSee below.\n"
-    + "--b\nContent-Disposition: {each("attachment", "inline")}; filename=42.txt\n\nFlood.\n"
-    + "--b\nContent-Type: image/png\n\nPNG\n--b--\n"
+  text = "Content-Disposition: {each("attachment", "inline")}; filename=42.txt\n\nFlood."
+  rest = multipart("mixed", ["\nSee below.", text, "Content-Type: image/png\n\nPNG"])
   expect copy_of(rest).wording == Wording { text: "See below.\nFlood." }
 }
 
@@ -107,46 +100,51 @@ test "a bulletin's text is read even if it isn't labeled as plain text" {
   rest = each(
     "Content-Type: text/enriched\n\n15 beds\n",
     "Content-Type: application/octet-stream; name=42.txt\n\n15 beds\n",
-    "Content-Type: multipart/alternative; boundary=b\n\n--b\nContent-Type: text/plain\n\n\n"
-      + "--b\nContent-Type: text/html\n\n15 beds\n--b--\n",
+    multipart("alternative", [
+      "Content-Type: text/plain\n\n",
+      "Content-Type: text/html\n\n15 beds",
+    ]),
   )
   expect copy_of(rest).wording.text == "15 beds"
 }
 
 // Ways to send some text as a part. Each is the part's header, a blank line and its body.
 fn parts_with(text: Str) -> List<Text> {
-  versions = "Content-Type: multipart/alternative; boundary=c\n\n--c\nContent-Type: text/plain\n\n"
+  plain = "Content-Type: text/plain\n\n{text}"
   [
-    "Content-Type: text/plain\n\n{text}",
+    plain,
     "Content-Type: text/html\n\n{text}",
     "Content-Type: text/enriched\n\n{text}",
     "Content-Type: text/markdown\n\n{text}",
     "Content-Type: text/csv; name=beds.csv\n\n{text}",
     "Content-Type: text/html\nContent-Disposition: attachment; filename=42.html\n\n{text}",
     "Content-Type: application/octet-stream; name=42.TXT\n\n{text}",
-    "{versions} \n--c\nContent-Type: text/html\n\n{text}\n--c--",
-    "{versions}{text}\n--c\nContent-Type: text/html\n\n<p>{text}\n--c--",
-    "{versions}{text}\n--c\nContent-Type: text/enriched\n\n<bold>{text}\n--c--",
+    multipart("alternative", [
+      "Content-Type: text/plain\n\n ",
+      "Content-Type: text/html\n\n{text}",
+    ]),
+    multipart("alternative", [plain, "Content-Type: text/html\n\n<p>{text}"]),
+    multipart("alternative", [plain, "Content-Type: text/enriched\n\n<bold>{text}"]),
   ]
 }
 
-// Puts a part in a message: alone, after a body, or before a hop log.
-fn message_around(part: Str, layout: Int) -> Text {
-  start = "Content-Type: multipart/mixed; boundary=b\n\n--b\n"
-  match layout {
-    0 => "{part}\n"
-    1 => "{start}\nSee below.\n--b\n{part}\n--b--\n"
-    else => "{start}{part}\n--b\nContent-Type: text/x-hop-log\n\nA used\n--b--\n"
+type Place = alone | after_body | before_hop_log
+
+fn message_with(part: Str, place: Place) -> Text {
+  match place {
+    :alone => "{part}\n"
+    :after_body => multipart("mixed", ["\nSee below.", part])
+    :before_hop_log => multipart("mixed", [part, "Content-Type: text/x-hop-log\n\nA used"])
   }
 }
 
 test "however a text is sent, it's in the copy's text just once" {
-  rest = message_around(each(parts_with("15 beds")), each(0..3))
+  rest = message_with(each(parts_with("15 beds")), each(Place.all))
   expect copy_of(rest).wording.text.trim_prefix("See below.\n") == "15 beds"
 }
 
 // Puts a part alone, beside an HTML version, or after a body.
-fn places_for(part: Str) -> List<Text> {
+fn messages_holding(part: Str) -> List<Text> {
   html = "Content-Type: text/html\n\n<p>15 beds"
   [
     part,
@@ -163,9 +161,9 @@ test "a part is read the same way in every transfer encoding, blank or not" {
   header = "Content-Type: {each(part_types)}{each("", "; charset=utf-16")}\n"
   padding = each("", " ", "\r\n", " \t\r\n".repeat(300))
   body = padding + each("", "A used", "-") + padding
-  place = each(0..places_for("").size)
-  expect copy_of(places_for(header + encoded(body, each(Transfer.all)))[place])
-    == copy_of(places_for("{header}\n{body}")[place])
+  place = each(0..messages_holding("").size)
+  expect copy_of(messages_holding(header + encoded(body, each(Transfer.all)))[place])
+    == copy_of(messages_holding("{header}\n{body}")[place])
 }
 
 test "a part with nothing to read is blank, whatever its charset or its encoding is called" {
@@ -175,14 +173,14 @@ test "a part with nothing to read is blank, whatever its charset or its encoding
     "; charset=utf-16\n{encoded([0xff, 0xfe, '\r', 0, '\n', 0], :base64)}",
     "\nContent-Transfer-Encoding: {each("base64", "x-uuencode", "rot13")}\n\n \n",
   )
-  place = each(0..places_for("").size)
-  expect copy_of(places_for(content_type + rest)[place])
-    == copy_of(places_for("{content_type}\n\n")[place])
+  place = each(0..messages_holding("").size)
+  expect copy_of(messages_holding(content_type + rest)[place])
+    == copy_of(messages_holding("{content_type}\n\n")[place])
 }
 
 test "a damaged plain version isn't passed over as blank" {
   damaged = "Content-Transfer-Encoding: base64\n\n{each("!!!!", "DQo*!")}"
-  expect copy_of(places_for(damaged)[1]) fails Reason.undecodable
+  expect copy_of(messages_holding(damaged)[1]) fails Reason.undecodable
 }
 
 test "a uuencoded text file counts too" {
@@ -194,34 +192,30 @@ test "a body that's only HTML is compared as its source" {
 }
 
 test "a hop log isn't taken for the last version of the text" {
-  rest = "Content-Type: multipart/mixed; boundary=a\n\n--a\n"
-    + "Content-Type: multipart/alternative; boundary=b\n\n--b\n\n15 beds.\n"
-    + "--b\nContent-Type: text/plain; name=hops.log\n\nA used\n--b--\n--a--\n"
-  found = copy_of(rest)
+  log = "Content-Type: text/plain; name=hops.log\n\nA used"
+  found = copy_of(multipart("mixed", [multipart("alternative", ["\n15 beds.", log])]))
   expect found.wording.text == "15 beds." and found.evidence.paths.size == 1
 }
 
-fn body_and_file(body: Str, file: Str) -> Text {
-  "Content-Type: multipart/mixed; boundary=b\n\n--b\nContent-Type: text/plain; charset=utf-8\n"
-    + "Content-Transfer-Encoding: quoted-printable\n\n{body}\n"
-    + "--b\nContent-Type: text/plain; name=42.txt\n\n{file}\n--b--\n"
+// `body` is in quoted-printable.
+fn wording_with_file(body: Str, attached: Str) -> Wording {
+  named = "Content-Type: text/plain; name=42.txt\n\n{attached}"
+  copy_of(multipart("mixed", [quoted_text("utf-8", body), named])).wording
 }
 
 test "a line ending after the body doesn't make a copy with an attached text differ" {
-  expect copy_of(body_and_file("See below.\n", "Flood.")).wording.text == "See below.\nFlood."
+  expect wording_with_file("See below.\n", "Flood.").text == "See below.\nFlood."
 }
 
 test "blank lines around any part don't count, whether or not it's noisy" {
   body = each("See below.", " Caf=E9", "")
   paddings = ["", "\n", "\r\n\r\n"]
   (a, b, c, d) = (each(paddings), each(paddings), each(paddings), each(paddings))
-  expect copy_of(body_and_file("{a}{body}{b}", "{c} Flood.{d}")).wording
-    == copy_of(body_and_file(body, " Flood.")).wording
+  expect wording_with_file("{a}{body}{b}", "{c} Flood.{d}") == wording_with_file(body, " Flood.")
 }
 
 test "text on both sides of a picture counts" {
-  rest = "Content-Type: multipart/mixed; boundary=b\n\n--b\n\nOpen.\n"
-    + "--b\nContent-Type: image/png\n\nPNG\n--b\n\n15 beds.\n--b--\n"
+  rest = multipart("mixed", ["\nOpen.", "Content-Type: image/png\n\nPNG", "\n15 beds."])
   expect copy_of(rest).wording.text == "Open.\n15 beds."
 }
 
@@ -253,9 +247,9 @@ test "an unreadable message keeps its subject" {
 fn block_of(call: Str) -> Text { "R:270105/1455Z @:{call}\n\n" }
 
 test "however a text is sent, its block is a path and no part of the text" {
-  (kind, layout) = (each(0..parts_with("").size), each(0..3))
-  plain = copy_of(message_around(parts_with("15 beds")[kind], layout))
-  rest = message_around(parts_with("{block_of("B")}15 beds")[kind], layout)
+  (kind, place) = (each(0..parts_with("").size), each(Place.all))
+  plain = copy_of(message_with(parts_with("15 beds")[kind], place))
+  rest = message_with(parts_with("{block_of("B")}15 beds")[kind], place)
   found = copy_of(rest, reads_blocks: true)
   expect found.wording == plain.wording
   expect found.evidence == Evidence { paths: plain.evidence.paths + [path_of("B*")] }

@@ -1,11 +1,10 @@
-import ./mailbox
-import ./samples { Transfer, encoded, file, multipart }
+import ./mailbox { audit_of, audit_of_one }
+import ./samples { Transfer, encoded, file, multipart, quoted_text }
 
 // The report on one copy, which has `rest` after its subject.
 fn report_on(rest: Str) -> Text {
-  mail = "From gw@net\nSubject: Bulletin 1 de W1AW\n{rest}\n"
-  var unread: List<u8>? = copy mail.bytes, report = List<u8>()
-  write(mailbox.read(() => unread.take()), bytes => report.extend(bytes))
+  var report = List<u8>()
+  write(audit_of_one(rest), bytes => report.extend(bytes))
   report.utf8_lossy()
 }
 
@@ -168,11 +167,6 @@ test "an attached message with a malformed header still makes its copy unreadabl
   expect report_on(rest).ends_with("1 unreadable\n")
 }
 
-fn text_part(charset: Str, quoted_printable: Str) -> Text {
-  "Content-Type: text/plain; charset={charset}\nContent-Transfer-Encoding: quoted-printable\n\n"
-    + quoted_printable
-}
-
 test "no two characters print alike, or reach the terminal as a command, even beside noise" {
   noise = each("", "=FF", "\n=FF")
   codes = List.filled_by(0x100, at => at)
@@ -183,7 +177,7 @@ test "no two characters print alike, or reach the terminal as a command, even be
     if code == '\r' { continue }  // It's a line ending, like LF.
     character = "{Char.of(u32(code)) else panic("none is a surrogate")}"
     quoted = character.bytes.map(byte => "={byte.hex(2).upper_ascii()}").join("")
-    report = report_on(text_part("utf-8", "15{quoted}beds{noise}"))
+    report = report_on(quoted_text("utf-8", "15{quoted}beds{noise}"))
     expect report.char_list().all(c => c is '\n' | '\t' or not c.is_unsafe_to_print())
     expect reports.add(report)
   }
@@ -202,7 +196,7 @@ table TextLine | sent: Str           | spelled: Str {
 test "each line with noise or a control character is spelled out once, in order" (
   texts: List<List<TextLine>>,
 ) {
-  sent = texts.map(lines => text_part("utf-8", lines.map(line => line.sent).join("\n")))
+  sent = texts.map(lines => quoted_text("utf-8", lines.map(line => line.sent).join("\n")))
   report = report_on(multipart("mixed", sent.map(part => part[..])))
   expect lines_after("    As sent: ", report)
     == texts.flat_map(lines => lines).map(line => copy line.spelled).filter(line => line != "")
@@ -214,7 +208,7 @@ test "in another charset, a control character's line is spelled out in UTF-8, an
     ("utf-16le", "a=00=07=00", "a\\x07"),
     ("iso-8859-7", "=E1=07\n=FF", "\\xCE\\xB1\\x07 \\xE1\\x07 \\xFF"),
   )
-  report = report_on(multipart("mixed", [text_part(charset, sent)]))
+  report = report_on(multipart("mixed", [quoted_text(charset, sent)]))
   expect lines_after("    As sent: ", report).join(" ") == spelled
 }
 
@@ -224,7 +218,6 @@ test "the last line groups the digits of each count" {
     mail += "From gw@net\nSubject: Bulletin {number % 1000} de W1AW\n\n"
   }
 
-  var unread: List<u8>? = mail.into_bytes()
-  expect summary(mailbox.read(() => unread.take()))
+  expect summary(audit_of(mail))
     == "2,300 messages: 1,200 copies of 1,000 bulletins, 1,100 unreadable\n"
 }

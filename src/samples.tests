@@ -30,6 +30,12 @@ pub fn file(content_type: Str, name: Str, body: Str) -> Text {
   "Content-Type: {content_type}\nContent-Disposition: attachment; filename=\"{name}\"\n\n{body}"
 }
 
+// A plain text part whose body is already in quoted-printable. It names no charset if that's empty.
+pub fn quoted_text(charset: Str, body: Str) -> Text {
+  parameter = if charset.is_empty() { "" } else { "; charset={charset}" }
+  "Content-Type: text/plain{parameter}\nContent-Transfer-Encoding: quoted-printable\n\n{body}"
+}
+
 // All of ASCII's, and some from elsewhere.
 pub const punctuation_marks: List<Text> =
   "!\"#$%&'()*+,-./:;<=>?@[\\]^_`\{|}~“”‘’„«»–—…¡¿·（）【】。".char_list().map(mark => "{mark}")
