@@ -1,38 +1,15 @@
-import time
 import ./relay { Evidence }
 import ./samples { Transfer, encoded, file, multipart, path_of, quoted_text }
 import ./wording { Wording }
 
 const id_header = "X-Bulletin-Number: 42\nX-Origin-Station: W1AW\n"
 
-const stored_at = Moment.epoch() + 48h
-
 // Reads a message that has a bulletin's id and then `rest`.
-fn copy_of(rest: Str, received_at: Moment? = none, reads_blocks: Bool = false) -> BulletinCopy {
+pub fn copy_of(rest: Str, received_at: Moment? = none, reads_blocks: Bool = false) -> BulletinCopy {
   match read(concat([id_header, rest]), received_at, 1, reads_blocks) {
     :readable(found) => found
     :unreadable(message) => fail message.reason
   }
-}
-
-test "the arrival is the last delivery, in UTC" {
-  top = each(
-    "by home; Tue, 5 Jan 2027 09:30:00 -0500",
-    "from gw (a; b (c\\))) by home;\n\t5 Jan 2027 14:30 GMT (queued; retried)",
-  )
-  found = copy_of("Received: {top}\nReceived: by gw; 5 Jan 2027 14:00 +0000\n\n", stored_at)
-  expect found.arrival == time.parse("2027-01-05T14:30:00Z")
-}
-
-test "without a usable delivery time, the arrival is the separator line's" {
-  header = each(
-    "Date: 5 Jan 2027 14:00 +0000",
-    "Received: by home; soon",
-    "Received: by home; 5 Jan 2027 14:00",
-    "Received: by home\nReceived: by gw; 5 Jan 2027 14:00 +0000",
-  )
-  expect copy_of("{header}\n\n", stored_at).arrival == stored_at
-  expect copy_of("{header}\n\n", each(none, Moment.epoch())).arrival is none
 }
 
 test "the text doesn't depend on how it was sent" {
