@@ -160,10 +160,6 @@ test "a damaged plain version isn't passed over as blank" {
   expect copy_of(messages_holding(damaged)[1]) fails Reason.undecodable
 }
 
-test "a uuencoded text file counts too" {
-  expect copy_of("\nbegin 644 42.txt\n',34@8F5D<P``\n`\nend\n").wording.text == "15 beds"
-}
-
 test "a body that's only HTML is compared as its source" {
   expect copy_of("Content-Type: text/html\n\n<p>15 beds\n").wording.text == "<p>15 beds"
 }

@@ -13,7 +13,7 @@ fn lines_after(label: Str, report: Str) -> List<Text> {
   report.lines().filter_map(line => line.strip_prefix(label).map(rest => copy rest))
 }
 
-fn unread_in(rest: Str) -> List<Text> {
+pub fn unread_in(rest: Str) -> List<Text> {
   lines_after("  Not read: ", report_on(rest)).map(line => copy line.trim_suffix(" (message 1)"))
 }
 
@@ -148,12 +148,6 @@ test "a file is named even if it's damaged, or has much white space before its c
     encoded(" \n".repeat(1000) + "x", each(Transfer.all)),
   )
   expect unread_in("Content-Type: application/pdf\n{rest}") == ["application/pdf"]
-}
-
-test "a file that's uuencoded in the body is named" {
-  body = "\nSee below.\nbegin 644 ics213.pdf\n',34@8F5D<P``\n`\nend\n"
-  rest = each(body, multipart("alternative", [body, "\nHi"]), multipart("related", ["\n", body]))
-  expect unread_in(rest) == ["ics213.pdf"]
 }
 
 test "a multipart with no parts is named only if it holds something" {
