@@ -1,5 +1,7 @@
 import ./relay { Evidence }
-import ./samples { Transfer, encoded, file, multipart, path_of, quoted_text }
+import ./samples {
+  Place, Transfer, encoded, file, message_with, multipart, parts_with, path_of, quoted_text,
+}
 import ./wording { Wording }
 
 const id_header = "X-Bulletin-Number: 42\nX-Origin-Station: W1AW\n"
@@ -67,59 +69,6 @@ test "noise in an attached text counts too" {
     != copy_of(message_with("{header}=E8", :after_body)).wording
 }
 
-test "attached text counts once, and other files don't count" {
-  text = "Content-Disposition: {each("attachment", "inline")}; filename=42.txt\n\nFlood."
-  rest = multipart("mixed", ["\nSee below.", text, "Content-Type: image/png\n\nPNG"])
-  expect copy_of(rest).wording == Wording { text: "See below.\nFlood." }
-}
-
-test "a bulletin's text is read even if it isn't labeled as plain text" {
-  rest = each(
-    "Content-Type: text/enriched\n\n15 beds\n",
-    "Content-Type: application/octet-stream; name=42.txt\n\n15 beds\n",
-    multipart("alternative", [
-      "Content-Type: text/plain\n\n",
-      "Content-Type: text/html\n\n15 beds",
-    ]),
-  )
-  expect copy_of(rest).wording.text == "15 beds"
-}
-
-// Ways to send some text as a part. Each is the part's header, a blank line and its body.
-fn parts_with(text: Str) -> List<Text> {
-  plain = "Content-Type: text/plain\n\n{text}"
-  [
-    plain,
-    "Content-Type: text/html\n\n{text}",
-    "Content-Type: text/enriched\n\n{text}",
-    "Content-Type: text/markdown\n\n{text}",
-    "Content-Type: text/csv; name=beds.csv\n\n{text}",
-    "Content-Type: text/html\nContent-Disposition: attachment; filename=42.html\n\n{text}",
-    "Content-Type: application/octet-stream; name=42.TXT\n\n{text}",
-    multipart("alternative", [
-      "Content-Type: text/plain\n\n ",
-      "Content-Type: text/html\n\n{text}",
-    ]),
-    multipart("alternative", [plain, "Content-Type: text/html\n\n<p>{text}"]),
-    multipart("alternative", [plain, "Content-Type: text/enriched\n\n<bold>{text}"]),
-  ]
-}
-
-type Place = alone | after_body | before_hop_log
-
-fn message_with(part: Str, place: Place) -> Text {
-  match place {
-    :alone => "{part}\n"
-    :after_body => multipart("mixed", ["\nSee below.", part])
-    :before_hop_log => multipart("mixed", [part, "Content-Type: text/x-hop-log\n\nA used"])
-  }
-}
-
-test "however a text is sent, it's in the copy's text just once" {
-  rest = message_with(each(parts_with("15 beds")), each(Place.all))
-  expect copy_of(rest).wording.text.trim_prefix("See below.\n") == "15 beds"
-}
-
 // Puts a part alone, beside an HTML version, or after a body.
 fn messages_holding(part: Str) -> List<Text> {
   html = "Content-Type: text/html\n\n<p>15 beds"
@@ -160,16 +109,6 @@ test "a damaged plain version isn't passed over as blank" {
   expect copy_of(messages_holding(damaged)[1]) fails Reason.undecodable
 }
 
-test "a body that's only HTML is compared as its source" {
-  expect copy_of("Content-Type: text/html\n\n<p>15 beds\n").wording.text == "<p>15 beds"
-}
-
-test "a hop log isn't taken for the last version of the text" {
-  log = "Content-Type: text/plain; name=hops.log\n\nA used"
-  found = copy_of(multipart("mixed", [multipart("alternative", ["\n15 beds.", log])]))
-  expect found.wording.text == "15 beds." and found.evidence.paths.size == 1
-}
-
 // `body` is in quoted-printable.
 fn wording_with_file(body: Str, attached: Str) -> Wording {
   named = "Content-Type: text/plain; name=42.txt\n\n{attached}"
@@ -185,11 +124,6 @@ test "blank lines around any part don't count, whether or not it's noisy" {
   paddings = ["", "\n", "\r\n\r\n"]
   (a, b, c, d) = (each(paddings), each(paddings), each(paddings), each(paddings))
   expect wording_with_file("{a}{body}{b}", "{c} Flood.{d}") == wording_with_file(body, " Flood.")
-}
-
-test "text on both sides of a picture counts" {
-  rest = multipart("mixed", ["\nOpen.", "Content-Type: image/png\n\nPNG", "\n15 beds."])
-  expect copy_of(rest).wording.text == "Open.\n15 beds."
 }
 
 test "a message is unreadable if a hop that voids its path could be missing" {

@@ -30,6 +30,36 @@ pub fn file(content_type: Str, name: Str, body: Str) -> Text {
   "Content-Type: {content_type}\nContent-Disposition: attachment; filename=\"{name}\"\n\n{body}"
 }
 
+// Ways to send some text as a part. Each is the part's header, a blank line and its body.
+pub fn parts_with(text: Str) -> List<Text> {
+  plain = "Content-Type: text/plain\n\n{text}"
+  [
+    plain,
+    "Content-Type: text/html\n\n{text}",
+    "Content-Type: text/enriched\n\n{text}",
+    "Content-Type: text/markdown\n\n{text}",
+    "Content-Type: text/csv; name=beds.csv\n\n{text}",
+    "Content-Type: text/html\nContent-Disposition: attachment; filename=42.html\n\n{text}",
+    "Content-Type: application/octet-stream; name=42.TXT\n\n{text}",
+    multipart("alternative", [
+      "Content-Type: text/plain\n\n ",
+      "Content-Type: text/html\n\n{text}",
+    ]),
+    multipart("alternative", [plain, "Content-Type: text/html\n\n<p>{text}"]),
+    multipart("alternative", [plain, "Content-Type: text/enriched\n\n<bold>{text}"]),
+  ]
+}
+
+pub type Place = alone | after_body | before_hop_log
+
+pub fn message_with(part: Str, place: Place) -> Text {
+  match place {
+    :alone => "{part}\n"
+    :after_body => multipart("mixed", ["\nSee below.", part])
+    :before_hop_log => multipart("mixed", [part, "Content-Type: text/x-hop-log\n\nA used"])
+  }
+}
+
 // A plain text part whose body is already in quoted-printable. It names no charset if that's empty.
 pub fn quoted_text(charset: Str, body: Str) -> Text {
   parameter = if charset.is_empty() { "" } else { "; charset={charset}" }
