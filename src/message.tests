@@ -1,4 +1,5 @@
 import ./relay { Evidence }
+import ./report { report_on }
 import ./samples {
   Place, Transfer, encoded, file, message_with, multipart, parts_with, path_of, quoted_text,
 }
@@ -144,6 +145,11 @@ test "a damaged message is unreadable" {
   ) fails Reason.malformed
   expect copy_of("Content-Transfer-Encoding: rot13\n\nUv\n") fails Reason.undecodable
   expect copy_of("Content-Transfer-Encoding: base64\n\nSG!k*\n") fails Reason.undecodable
+}
+
+test "an attached message with a malformed header still makes its copy unreadable" {
+  rest = multipart("mixed", ["\nHi", "Content-Type: message/rfc822\n\n{each("15 beds", " \n")}"])
+  expect report_on(rest).ends_with("1 unreadable\n")
 }
 
 test "an unreadable message keeps its subject" {
