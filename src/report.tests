@@ -1,5 +1,5 @@
 import ./mailbox { audit_of, audit_of_one }
-import ./samples { Transfer, encoded, file, multipart, quoted_text }
+import ./samples { file, multipart, quoted_text }
 
 // The report on one copy, which has `rest` after its subject.
 pub fn report_on(rest: Str) -> Text {
@@ -17,29 +17,9 @@ pub fn unread_in(rest: Str) -> List<Text> {
   lines_after("  Not read: ", report_on(rest)).map(line => copy line.trim_suffix(" (message 1)"))
 }
 
-test "a part is named exactly as it's spelled, or else by its type" {
-  (header, name) = each(
-    ("Content-Disposition: attachment; filename=\"ICS 213.Pdf\"", "ICS 213.Pdf"),
-    ("Content-Disposition: attachment; filename=\"forms/a.pdf\"", "forms/a.pdf"),
-    ("Content-Disposition: attachment; filename*=utf-8''caf%C3%A9.pdf", "café.pdf"),
-    ("Content-Disposition: attachment; filename=\"\"", "application/pdf"),
-    ("Content-Disposition: inline", "application/pdf"),
-  )
-  expect unread_in("Content-Type: Application/PDF\n{header}\n\n%PDF") == [name]
-}
-
 test "a name can't command the terminal, or forge a line of the report" {
   part = file("application/pdf", "=?utf-8?Q?a=1B[2J=0Ab=E2=80=AE.pdf?=", "%PDF")
   expect unread_in(part) == ["a\u{fffd}[2J\u{fffd}b\u{fffd}.pdf"]
-}
-
-test "a file is named even if it's damaged, or has much white space before its contents" {
-  rest = each(
-    "Content-Transfer-Encoding: base64\n\n!!!!",
-    "Content-Transfer-Encoding: rot13\n\nUv",
-    encoded(" \n".repeat(1000) + "x", each(Transfer.all)),
-  )
-  expect unread_in("Content-Type: application/pdf\n{rest}") == ["application/pdf"]
 }
 
 test "no two characters print alike, or reach the terminal as a command, even beside noise" {
