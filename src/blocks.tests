@@ -82,7 +82,7 @@ test "a part with a readable block has the text that it would have had without i
   expect_no_trace(charset, ending, remarks, lines)
 }
 
-test "that holds for each piece of a remark, with each piece of text, in each charset" {
+test "no piece of a block's remark changes any piece of the text, in any charset" {
   lines: List<List<Piece>> = each([], [[each(Piece.all)], [:letter]])
   expect_no_trace(each(Charset.all), each(Ending.all), [[each(Piece.all)]], lines)
 }

@@ -56,7 +56,7 @@ test "noise isn't taken for the character that stands in for it" {
   expect wording_in("utf-8", "Caf=E9") != wording_in("utf-8", "Caf=EF=BF=BD")
 }
 
-test "noise in an attached text counts too" {
+test "copies differ if the noise in their attached texts does" {
   header = "Content-Type: text/plain; charset=utf-8; name=42.txt\n"
     + "Content-Transfer-Encoding: quoted-printable\n\n"
   expect copy_of(message_with("{header}=E9", :after_body)).wording

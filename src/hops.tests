@@ -78,7 +78,7 @@ test "a folder's name doesn't make a file a hop log" {
   expect evidence_of(with_parts([part])) == Evidence { paths: [path_of("T*")] }
 }
 
-test "other attachments aren't hop logs" {
+test "shops.txt is no hop log, and nor is a log inside an attached message" {
   part = each(
     "Content-Disposition: attachment; filename=shops.txt\n\nA used",
     "Content-Type: message/rfc822\n\nX-Gateway-Trace: B*\n{log_header}\nA used",

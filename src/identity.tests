@@ -22,7 +22,7 @@ test "the subject names the bulletin if the headers don't" {
   expect id_in("Subject: {subject}") == ("42", "W1AW")
 }
 
-test "other mail isn't a bulletin" {
+test "a reply, or mail that lacks a number or a station, isn't a bulletin" {
   subject = each("", "Re: Bulletin 42 de W1AW", "Bulletin board from Ann", "Bulletin 42 de .", "[a")
   expect id_in("Subject: {subject}") fails Reason.unidentified
   expect id_in("X-Bulletin-Number: 42") fails Reason.unidentified
@@ -34,13 +34,13 @@ test "a repeated header has to agree with itself" {
   expect id_in("{header}\nX-Bulletin-Number: 43") fails Reason.ambiguous
 }
 
-test "a garbled id is refused" {
+test "a garbled number or station in a header is refused" {
   garbled = each("=?utf-8?Q?4=FF?=", "=?utf-8?Q?4=0A2?=", "4\u{1b}2")
   expect id_in("X-Bulletin-Number: {garbled}\nX-Origin-Station: W1AW") fails Reason.garbled
   expect id_in("X-Bulletin-Number: 42\nX-Origin-Station: {garbled}") fails Reason.garbled
 }
 
-test "a subject's garbled id is refused too" {
+test "a garbled number or station in a subject is refused" {
   subject = each("Bulletin_4=FF_de_W1AW", "Bulletin_42_de_W1=FF")
   expect id_in("Subject: =?utf-8?Q?{subject}?=") fails Reason.garbled
 }

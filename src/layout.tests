@@ -252,7 +252,7 @@ test "each part is blank, compared, another version, a hop log or else named" (t
   expect_nothing_overlooked(tree)
 }
 
-test "that holds for any two parts, in any two levels of multipart" {
+test "neither of any two parts is overlooked, in any two levels of multipart" {
   first = each(Tree.leaf(each(Kind.all), :identity), Tree.blank(:plain, :base64))
   inner = Tree.group(each(Grouping.all), [first, :leaf(each(Kind.all), :identity)])
   outer = Tree.group(each(Grouping.all), [:leaf(:plain, :identity), inner])

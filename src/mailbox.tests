@@ -35,7 +35,7 @@ test "any From line above a mail header begins a message" {
   expect texts_in(contents.replace("\n", each("\n", "\r\n")), each(1, 4096)) == ["One", "Two"]
 }
 
-test "the file may begin with such a line" {
+test "a mailbox may begin with a separator that has no date" {
   start = each("", "\u{feff}", "\r\n\n") + each("From MAILER-DAEMON\n", "From root\r\n")
   contents = "{start}Subject: Bulletin 2 de W1AW\n\nTwo\n\n{first}One\n"
   expect texts_in(contents, each(1, 4096)) == ["Two", "One"]
@@ -73,7 +73,7 @@ test "a byte order mark before a line changes nothing if it's a separator, and e
   }
 }
 
-test "nor does one change anything before the file's first separator" {
+test "byte order marks before the file's first separator change nothing" {
   start = each("\u{feff}\u{feff}", "\n\u{feff}", "\u{feff}\r\n\u{feff}")
   contents = each(first, "From root\nSubject: Bulletin 1 de W1AW\n\n") + "One\n"
   expect texts_in(start + contents) == ["One"]
@@ -90,7 +90,7 @@ test "nothing is lost or read twice where the opening ends" {
   expect texts_in(contents) == [text, "Two"]
 }
 
-test "a message with no bulletin in it is counted too" {
+test "a message with no bulletin is counted, though its separator has no date" {
   rest = each("From root\nTo: a@b\n", "From MAILER-DAEMON\r\n\r\nHello\r\n", "From MAILER-DAEMON")
   audit = audit_of("{first}One\n\n{rest}")
   expect audit.unreadable.map(message => message.position) == [2]
@@ -208,7 +208,7 @@ test "a separator's date may name its zone, as the date command's does" {
   expect arrival_on("Tue Jan  5 10:00:00 EST 2027") == time.parse("2027-01-05T15:00:00Z")
 }
 
-test "the start of 1970 is no arrival in local time either" {
+test "the start of 1970 is no arrival, even if a separator gives it in local time" {
   expect arrival_on("Wed Dec 31 19:00:00 1969") is none
 }
 

@@ -44,7 +44,7 @@ test "every radio hop is on the path, however many there are" {
   expect evidence_of(headers) == Evidence { paths: [path_of("A* K1ABC* W1GW* D*")] }
 }
 
-test "they don't cover for a damaged trace, and can be damaged themselves" {
+test "whole radio headers don't cover for a damaged one, or for a damaged X-Gateway-Trace" {
   header = each(
     "X-Gateway-Trace: ?",
     "Received: from A with AX25",

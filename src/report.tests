@@ -57,7 +57,7 @@ test "each line with noise or a control character is spelled out once, in order"
     == texts.flat_map(lines => lines).map(line => copy line.spelled).filter(line => line != "")
 }
 
-test "in another charset, a control character's line is spelled out in UTF-8, and noise as sent" {
+test "outside UTF-8, a control character's line is spelled out in UTF-8, and noise as sent" {
   (charset, sent, spelled) = each(
     ("iso-8859-1", "=E9=07", "\\xC3\\xA9\\x07"),
     ("utf-16le", "a=00=07=00", "a\\x07"),

@@ -11,7 +11,7 @@ test "a block may run to the end, and a no-break space doesn't close it" {
   expect find_block("R:1\n\u{a0}\nb{each("", "\n", "\n ", "\n\n")}") == (["R:1", "\u{a0}", "b"], "")
 }
 
-test "any other text has no block" {
+test "a text has no block unless its first line that isn't blank begins with R: and a digit" {
   text =
     each("", " \n", "R:", "R:\n1", "R: 1", "r:1", " R:1", "R:a", "R:١", "a\nR:1", "\u{a0}\nR:1")
   expect find_block(text) is none
@@ -24,7 +24,7 @@ test "a routing line gives a call and a time, whatever else is in its address an
     == Stamp { call: "K1ABC-7", time: time.parse("2027-01-05T14:55:00Z") }
 }
 
-test "times run from 2000 to 2099" {
+test "a routing line's time runs from 2000 to 2099" {
   (written, meant) =
     each(("000229/0000Z", "2000-02-29T00:00:00Z"), ("991231/2359Z", "2099-12-31T23:59:00Z"))
   expect stamp_in("R:{written} @:A") == Stamp { call: "A", time: time.parse(meant) }

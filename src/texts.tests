@@ -23,7 +23,7 @@ test "the common text needn't come first, or have half of the copies" {
   }
 }
 
-test "in a tie, every copy differs" {
+test "if two texts tie for the most copies, every copy differs" {
   expect compared(["a", "b", "c", "b", "a"]) == Comparison {
     common: none,
     differing: [version("a", [1, 5]), version("b", [2, 4]), version("c", [3])],

@@ -5,7 +5,7 @@ import ./relay { Evidence }
 import ./report { unread_in }
 import ./samples { multipart, path_of }
 
-test "a uuencoded text file counts too" {
+test "a uuencoded text file is part of its copy's text" {
   expect copy_of("\nbegin 644 42.txt\n',34@8F5D<P``\n`\nend\n").wording.text == "15 beds"
 }
 
@@ -70,7 +70,7 @@ test "a file takes only blank and uuencoded lines, and every other line is text"
   expect_files_cut_off(lines, if has_crlf { "\r\n" } else { "\n" })
 }
 
-test "that holds for any three lines below a begin line" {
+test "a file stops at the right line, whichever three are below its begin line" {
   inside = [each(Line.all), each(Line.all), each(Line.all)]
   for first in [Line.picture_begin, :log_begin] {
     expect_files_cut_off([first] + inside, "\n")

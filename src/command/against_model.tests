@@ -22,7 +22,7 @@ test "the report matches a plain model, with and without --brief" (
   expect_model(opening, without_blocks, has_crlf, "net.mbox")
 }
 
-test "with --bbs, the report on copies with blocks matches the model too" (
+test "with --bbs, the report on copies with blocks matches a plain model" (
   opening: model.Opening,
   mails: List<model.Sent?>,
   has_crlf: Bool,
