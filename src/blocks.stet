@@ -1,7 +1,7 @@
 // Takes the block of routing lines off a part that's compared as text.
 import extra/mime { Part }
 import ./hops { line_endings }
-import ./parts
+import ./pieces
 import ./routing { Stamp }
 import ./wording { Wording }
 
@@ -16,7 +16,7 @@ pub fn take_off(part: Part, take bytes: List<u8>) -> (Block, Wording) {
 
   // The rest is decoded afresh, since a remark may have swayed the guess at an unnamed charset.
   if bytes_of_rest(part, bytes, text, rest) is some(own) {
-    return (:readable(stamps), Wording.of(parts.text_of(part, own), own))
+    return (:readable(stamps), Wording.of(pieces.text_of(part, own), own))
   }
 
   // Only a noisy text needs its bytes. There, noise may have run a remark into the lines below it.
@@ -35,7 +35,7 @@ fn bytes_of_rest(part: Part, bytes: [u8], text: Str, rest: Str) -> List<u8>? {
   }
 
   start = try ends.get(count - 1)
-  if ending_count(parts.text_of(part, bytes[..start])) != count { return none }
+  if ending_count(pieces.text_of(part, bytes[..start])) != count { return none }
   concat([mark, bytes[start..]])
 }
 

@@ -14,22 +14,18 @@ pub data Contents { evidence: Evidence, wording: Wording, unread: List<Text>, le
 
 // `station` is the bulletin's own, and `reads_blocks` is whether to look for routing lines.
 pub fn read(root: Part, station: Str, reads_blocks: Bool) -> Contents {
-  var carriers = layout.Carriers()
-  layout.find_carriers(root, edit carriers)
-
-  var hop_logs = List<Part>(), texts = List<Leaf>(), unread = List<Text>()
-  for leaf in take layout.leaves_of(root, carriers) {
-    if leaf.role == :hop_log {
-      hop_logs.push(leaf.part)
-    } else if parts.is_text(leaf.part) {
-      texts.push(leaf)  // A gateway may attach the bulletin as a text file, so those count too.
-    } else {
-      unread.push(parts.spelled_name(leaf.part) else leaf.part.headers.content_type())
+  var hop_logs = List<Leaf>(), texts = List<Leaf>(), unread = List<Text>()
+  for leaf in take layout.leaves_of(root) {
+    match leaf.role {
+      :plain_body | :html_body | :named_body | :other_text | :text_file => texts.push(leaf)
+      :hop_log => hop_logs.push(leaf)
+      :other_part | :other_file => unread.push(parts.label(leaf.part()))
     }
   }
 
   (wording, found) = read_texts(texts, reads_blocks)
-  var evidence = hops.evidence_in(root.headers, hop_logs), legs = List<Leg>()
+  var evidence = hops.evidence_in(root.headers, hop_logs.map(leaf => leaf.part()))
+  var legs = List<Leg>()
   for block in found {
     match block {
       :absent => {}
@@ -47,7 +43,7 @@ pub fn read(root: Part, station: Str, reads_blocks: Bool) -> Contents {
 // The wording has the body first. The blocks are in the order of the message, which may have a file
 // before its body.
 fn read_texts(texts: [Leaf], reads_blocks: Bool) -> (Wording, List<Block>) {
-  claim if every leaf in texts { parts.decoded(leaf.part) is not none } {
+  claim if every leaf in texts { parts.decoded(leaf.part()) is not none } {
     succeeds
   } else {
     fails Reason.undecodable
@@ -55,16 +51,17 @@ fn read_texts(texts: [Leaf], reads_blocks: Bool) -> (Wording, List<Block>) {
 
   var body = Wording { text: "" }, beside_body = Wording { text: "" }, found = List<Block>()
   for leaf in texts {
-    bytes = parts.decoded(leaf.part) else fail Reason.undecodable
-    edit wording = if leaf.role == :body { body } else { beside_body }
+    part = leaf.part()
+    bytes = parts.decoded(part) else fail Reason.undecodable
+    edit wording = if leaf.role.is_body() { body } else { beside_body }
 
     // Radio noise that isn't valid in the charset just makes the text differ.
-    if reads_blocks and not leaf.is_below_file {
-      (block, rest) = blocks.take_off(leaf.part, bytes)
+    if reads_blocks and leaf.extent is not :below_file(_) {
+      (block, rest) = blocks.take_off(part, bytes)
       found.push(block)
       wording.append(rest)
     } else {
-      wording.append(Wording.of(leaf.part.text_lossy(), bytes))
+      wording.append(Wording.of(part.text_lossy(), bytes))
     }
   }
 

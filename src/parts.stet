@@ -1,10 +1,13 @@
 // What a MIME part is called, and whether there's anything in it.
-import extra/mime { Headers, Part }
+import extra/mime { Part }
 
 // The file's name as its sender spelled it, with any folders and control characters.
 pub fn spelled_name(part: Part) -> Text? {
   name_in(part, "Content-Disposition", "filename") else name_in(part, "Content-Type", "name")
 }
+
+// How the report names a part that it doesn't read.
+pub fn label(part: Part) -> Text { spelled_name(part) else part.headers.content_type() }
 
 fn name_in(part: Part, field: Str, parameter: Str) -> Text? {
   name = try part.headers.param_lossy(field, parameter)
@@ -30,18 +33,6 @@ pub fn decoded(part: Part) -> List<u8>? {
   if part.body.trim().is_empty() { return List<u8>() }
   part.decoded_body_strict() catch _ { return none }
 }
-
-// A part of the same type and charset, whose decoded body is `bytes`.
-pub fn with_body(part: Part, bytes: [u8]) -> Part {
-  from bytes
-
-  content_type = part.headers.get("Content-Type") else []
-  headers = Headers.parse(concat(["Content-Type: ", content_type, "\n\n"]))
-  Part { ..part, headers, body: bytes, parts: [] }
-}
-
-// What the part would say if its decoded body were `bytes`.
-pub fn text_of(part: Part, bytes: [u8]) -> Text { with_body(part, bytes).text_lossy() }
 
 // Whether it's only white space. A damaged part isn't blank, since it might have held anything.
 pub fn is_blank(part: Part) -> Bool {

@@ -1,25 +1,35 @@
 // Finds the files that are uuencoded in a plain body.
-import extra/mime { Headers, Part }
+import extra/mime { Headers }
+import ./pieces { Span }
 
-// `part` is damaged if the file is cut off. If that left it no lines, its begin line is text too.
-pub data File { part: Part, has_lines: Bool }
+// `span` is the file's own lines, from its begin line down. They're damaged if the file is cut off.
+// If that left it no other lines, its begin line is text too.
+pub data File { headers: Headers, span: Span, has_lines: Bool }
+
+// A quick test, which most bodies fail.
+pub fn may_have_files(body: [u8]) -> Bool { body.contains("begin ") }
 
 // Returns the texts above, between and below the files, and the files.
-pub fn split(body: [u8]) -> (List<[u8]>, List<File>) {
-  var texts = List<[u8]>(), files = List<File>(), text_start = 0, at = 0
+pub fn split(body: [u8]) -> (List<Span>, List<File>) {
+  var texts = List<Span>(), files = List<File>(), text_start = 0, at = 0
   while at < body.size {
     start = at
     name = name_on(next_line(body, edit at)) else continue
     size = size_if_stripped(body[at..]) else size_of_lines(body[at..])
     at += size
-    files.push(File { part: part_of(name, body[start..at]), has_lines: size > 0 })
+    files.push(File {
+      headers: header_for(name),
+      span: Span { start, end: at },
+      has_lines: size > 0,
+    })
+
     if size > 0 {
-      texts.push(body[text_start..start])
+      texts.push(Span { start: text_start, end: start })
       text_start = at
     }
   }
 
-  texts.push(body[text_start..])
+  texts.push(Span { start: text_start, end: body.size })
   (texts, files)
 }
 
@@ -89,23 +99,14 @@ fn begins_uuencoded(line: [u8]) -> Bool {
 
 fn byte_count(line: [u8]) -> Int { (Int(line[0]) - 32).floor_mod(64) }
 
-// `lines` are the file's own, from its begin line down.
-fn part_of(name: [u8], lines: [u8]) -> Part {
-  from lines
-
-  headers = Headers.parse(concat([
+// The header that the file would have as an attachment. With it, extra/mime decodes the file, and
+// its name is judged and shown just as an attachment's is. A header can only be made by parsing
+// one.
+fn header_for(name: [u8]) -> Headers {
+  Headers.parse(concat([
     "Content-Type: application/octet-stream\nContent-Transfer-Encoding: x-uuencode\n",
     "Content-Disposition: attachment; filename=\"",
     name.replace("\\", "\\\\").replace("\"", "\\\""),
     "\"\n\n",
   ]))
-  Part {
-    headers,
-    body: lines,
-    start: 0,
-    body_start: 0,
-    end: lines.size,
-    is_multipart: false,
-    parts: [],
-  }
 }
