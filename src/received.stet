@@ -2,13 +2,13 @@
 import unicode
 import zone
 import extra/mime { Headers }
+import ./comments { Stretch }
 import ./punctuation
 
 // Returns the time of the last delivery, or none if it has no date with a known time zone.
 pub fn delivery_time(headers: Headers) -> Moment? {
-  stamp = try headers.get_text("Received")
-
-  (plain, _) = without_comments(stamp)
+  value = try headers.get_text("Received")
+  plain = comments.plain_text(comments.split(value))
   (_, date) = plain.cut_last(';')
   zone.parse_email_date((try date).trim())?.moment()
 }
@@ -18,93 +18,111 @@ pub fn delivery_time(headers: Headers) -> Moment? {
 // or if there's no telling whether it's one of them.
 pub fn radio_receivers(headers: Headers) -> List<Text?> {
   var receivers = List<Text?>()
-  for stamp in headers.get_all("Received").reversed() {
-    text = mime.decode_header_text(stamp).upper_ascii()
-    if not has_radio_name(text) { continue }
+  for sent in headers.get_all("Received").reversed() {
+    value = mime.decode_header_text(sent).upper_ascii()
+    if radio_name_in(value) == :absent { continue }  // This saves taking most headers apart.
 
-    (plain, unclosed) = without_comments(text, keeps_radio_name: true)
-    match radio_in(plain) {
-      :named => receivers.push(receiver_in(text))
+    stretches = comments.split(value)
+    match medium_of(value, stretches) {
+      :radio => receivers.push(receiver_in(stretches))
       :unclear => receivers.push(none)
-      :absent => if unclosed is some(rest)
-          and (radio_in(text) != :absent or radio_in(plain + rest) != :absent) {
-        receivers.push(none)  // There's no telling where the comment should have ended.
-      }
+      :other => {}
     }
   }
 
   receivers
 }
 
-fn receiver_in(stamp: Str) -> Text? {
-  (plain, _) = without_comments(stamp)
-  plain.split(';').filter_map(part => clause(part.words().list(), "by")).first()
+// How a header says that the message came.
+type Medium = radio | unclear | other
+
+// `stretches` are those of `value`.
+fn medium_of(value: Str, stretches: [Stretch]) -> Medium {
+  clauses = clauses_of(stretches)
+  stated = medium_in(clauses)
+  if stated != :other { return stated }
+  some(:unclosed(comment)) = stretches.last() else return :other
+
+  // There's no telling where that comment should have ended, so neither reading may name the radio.
+  // The first keeps every comment, since a parenthesis may have closed the wrong one, as in
+  // "(A (BY B WITH AX25)". The second drops the closed ones, as in "(A BY B WITH (2M) AX25".
+  readings: [Str] = [value, clauses + comments.own_words(comment)]
+  if readings.any(reading => medium_in(reading) != :other) { :unclear } else { :other }
 }
 
-const radio_names: List<Text> = ["AX25", "AX.25"]
+// The header without its comments. But the parentheses in "WITH (AX25)" are only punctuation.
+fn clauses_of(stretches: [Stretch]) -> Text {
+  var clauses = ""
+  for stretch in stretches {
+    match stretch {
+      :plain(words) => clauses.add(words)
+      :comment(comment) => if radio_word_in(comment) is some(word) {
+        clauses.add(" {word} ")
+      } else {
+        clauses.push(' ')
+      }
+      :unclosed(_) => clauses.push(' ')
+    }
+  }
 
-fn has_radio_name(text: Str) -> Bool { radio_names.any(name => text.contains(name)) }
+  clauses
+}
 
-// It's unclear if more than punctuation is joined to its name, as in AX25/1200.
-type Radio = absent | named | unclear
+// The comment's own words, if they're just one that begins with the radio's name.
+fn radio_word_in(comment: Str) -> Text? {
+  if radio_name_in(comment) == :absent { return none }  // This saves copying most comments.
+  words = comments.own_words(comment)
+  word = punctuation.trim(words)
+  if not word.has(' ') and radio_name_in(word) is :alone | :at_start { words } else { none }
+}
 
 // Looks for "WITH AX25" or "VIA AX25" anywhere in the text. An overlooked hop would leave no sign.
-fn radio_in(text: Str) -> Radio {
-  var radio = Radio.absent, follows_keyword = false
+fn medium_in(text: Str) -> Medium {
+  var medium = Medium.other, follows_keyword = false
   for marked in text.split_in(word_breaks) {
+    if marked.is_empty() { continue }  // This saves trimming at each space of a run.
     word = punctuation.trim(marked)
     if word.is_empty() { continue }
 
     // Marks may take the place of the space, as in "VIA[AX25]".
     (start, rest) = unicode.split_prefix_where(word, c => not punctuation.is_mark(c))
     is_keyword = start is "WITH" | "VIA"
-    value = if is_keyword { punctuation.trim(rest) } else if follows_keyword { word } else { "" }
-    if radio_names.any(name => value == name) {
-      radio = :named
-    } else if has_radio_name(value) {
-      return :unclear
+    if is_keyword or follows_keyword {
+      match radio_name_in(if is_keyword { punctuation.trim(rest) } else { word }) {
+        :alone => medium = :radio
+        :at_start | :further_in => return :unclear
+        :absent => {}
+      }
     }
 
     follows_keyword = is_keyword and rest.is_empty()
   }
 
-  radio
+  medium
 }
 
 const word_breaks = ascii_set_where(c => c.is_space() or ";,()\"\\".has(c))
 
-// Returns the word after `keyword`, unless that's the start of the next clause.
-fn clause(words: [Str], keyword: Str) -> Text? {
-  at = try words.find_where(word => word.equals_no_case_ascii(keyword))
-  value = try words.get(at + 1)
-  if value.lower_ascii() is "from" | "by" | "via" | "with" | "id" | "for" { none } else { value }
+// Where a text has the radio's name, as AX25, AX25/1200 and KISS/AX25 do.
+type Mention = alone | at_start | further_in | absent
+
+fn radio_name_in(text: Str) -> Mention {
+  if not radio_names.any(name => text.contains(name)) { return :absent }
+  if radio_names.any(name => text == name) { return :alone }
+  if radio_names.any(name => text.starts_with(name)) { :at_start } else { :further_in }
 }
 
-// Replaces each comment in a header, which is in parentheses and may nest, with a space. If one is
-// never closed, the text stops there, and the rest is returned beside it. With `keeps_radio_name`,
-// the parentheses in "WITH (AX25)" are only punctuation.
-fn without_comments(value: Str, keeps_radio_name: Bool = false) -> (Text, Text?) {
-  var plain = "", open_starts = List<Size>(), is_escaped = false
-  for c in value.chars {
-    if is_escaped {
-      is_escaped = false
-    } else if c == '(' {
-      plain.push(' ')
-      open_starts.push(plain.size)
-    } else if c == ')' and open_starts.pop() is some(start) {
-      is_kept = keeps_radio_name and open_starts.is_empty() and is_radio_word(plain[start..])
-      if is_kept { plain.push(' ') } else { plain.truncate(start) }
-    } else {
-      plain.push_char(c)
-      is_escaped = c == '\\' and not open_starts.is_empty()
-    }
-  }
+const radio_names: List<Text> = ["AX25", "AX.25"]
 
-  unclosed_at = open_starts.first() else return (plain, none)
-  (plain[..unclosed_at], plain[unclosed_at..])
+// No comment counts here, not even one that names the radio.
+fn receiver_in(stretches: [Stretch]) -> Text? {
+  plain = comments.plain_text(stretches)
+  plain.split(';').filter_map(section => word_after_by(section.words().list())).first()
 }
 
-fn is_radio_word(comment: Str) -> Bool {
-  word = punctuation.trim(comment)
-  not word.has(' ') and radio_names.any(name => word.starts_with(name))
+// It's none if the next clause starts there.
+fn word_after_by(words: [Str]) -> Text? {
+  at = try words.find("BY")
+  word = try words.get(at + 1)
+  if word is "FROM" | "BY" | "VIA" | "WITH" | "ID" | "FOR" { none } else { word }
 }

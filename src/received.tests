@@ -81,6 +81,10 @@ test "a comment between the radio's words doesn't hide it in an unclosed comment
     == Evidence { damage: [:trace] }
 }
 
+test "a parenthesis that closes the wrong comment doesn't hide a radio hop" {
+  expect evidence_around("from A (a (by B with AX25)") == Evidence { damage: [:trace] }
+}
+
 test "a header is one radio hop, under the same rules, however it names the radio" {
   radio = each(
     "with AX25",
