@@ -4,11 +4,35 @@ import extra/mbox
 import extra/mime
 import ./audit { Audit }
 import ./bulletin { Reading }
+import ./input { Backlog, Feed }
 import ./message
 import ./separators
 
 // `source` returns the next piece of the file, or none at its end.
 pub fn read<E>(source: fn() -> List<u8>? fails E, reads_blocks: Bool = false) -> Audit {
+  var audit = Audit.new()
+  for_each_stored(source, stored => add_messages(edit audit, stored, reads_blocks))
+  audit
+}
+
+// Passes on each message that extra/mbox finds, just as it's stored. The reader's own messages
+// won't do, since they lack the quoting that tells a body's From line from a separator, and the
+// blank line that shows a header to be whole.
+fn for_each_stored<E>(source: fn() -> List<u8>? fails E, handle: fn([u8])) {
+  var reader = new_reader(), feed = Feed.open(source), backlog = Backlog.new()
+  loop {
+    found = reader.next(() => {
+      piece = try feed.next(source)
+      backlog.add(piece)
+      piece
+    })
+
+    if found is none { return }
+    handle(backlog.take_before(reader.offset()).trim_start())
+  }
+}
+
+fn new_reader() -> mbox.Reader {
   var reader = mbox.Reader.new()
 
   // One huge message mustn't end the audit of all the others.
@@ -16,34 +40,8 @@ pub fn read<E>(source: fn() -> List<u8>? fails E, reads_blocks: Bool = false) ->
 
   // A sender can write a Content-Length that would hide the next message inside its own.
   reader.trusts_content_length = false
-
-  var opening = List<u8>(), has_more = true
-  while has_more and opening.size < opening_bytes {
-    if source() is some(piece) { opening.extend(piece) } else { has_more = false }
-  }
-
-  // The reader's own messages lack the quoting that tells a body's From line from a separator, and
-  // the blank line that shows a header to be whole. So they're taken from `input`, which holds the
-  // file from `input_at` on.
-  var unread: List<u8>? = separators.with_known_first_line(opening), audit = Audit.new()
-  var input = List<u8>(), input_at = 0, start = 0
-  while reader.next(() => {
-    piece = try (unread.take() else if has_more { source() } else { none })
-    input.remove_range(0, start - input_at)
-    input_at = start
-    input.extend(piece)
-    piece
-  }) is not none {
-    end = reader.offset()
-    add_messages(edit audit, input[start - input_at..end - input_at].trim_start(), reads_blocks)
-    start = end
-  }
-
-  audit
+  reader
 }
-
-// How far to look for the header below the file's first line.
-const opening_bytes = 64 << 10
 
 // `stored` is what the reader took for one message, from its separator line to the next.
 fn add_messages(edit audit: Audit, stored: [u8], reads_blocks: Bool) {

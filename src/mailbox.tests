@@ -1,5 +1,6 @@
 import time
 import ./bulletin { BulletinCopy }
+import ./input { opening_bytes }
 
 // Reads a mailbox that arrives in pieces of the given size.
 pub fn audit_of(contents: [u8], piece_size: Size = 4096, reads_blocks: Bool = false) -> Audit {
