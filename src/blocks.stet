@@ -1,6 +1,6 @@
 // Takes the block of routing lines off a part that's compared as text.
 import extra/mime { Part }
-import ./hops { line_endings }
+import ./newlines { ending_count, line_endings }
 import ./pieces
 import ./routing { Stamp }
 import ./wording { Wording }
@@ -40,8 +40,6 @@ fn bytes_of_rest(part: Part, bytes: [u8], text: Str, rest: Str) -> List<u8>? {
 }
 
 const byte_order_marks: List<List<u8>> = [[0xef, 0xbb, 0xbf], [0xff, 0xfe], [0xfe, 0xff]]
-
-fn ending_count(text: [u8]) -> Int { text.count(byte => line_endings.has(byte)) }
 
 // The offset after each CR and each LF. A text with a block begins with two ASCII characters, at
 // `start`, so a zero byte there shows that it's in UTF-16, and in which order.

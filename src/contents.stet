@@ -29,9 +29,9 @@ pub fn read(root: Part, station: Str, reads_blocks: Bool) -> Contents {
   for block in found {
     match block {
       :absent => {}
-      :damaged => hops.note(edit evidence, :routing_lines, none)
+      :damaged => evidence.add(:routing_lines, none)
       :readable(stamps) => {
-        hops.note(edit evidence, :routing_lines, routing.hops_of(stamps, station))
+        evidence.add(:routing_lines, routing.hops_of(stamps, station))
         legs.append(routing.legs_of(stamps))
       }
     }

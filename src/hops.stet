@@ -1,22 +1,15 @@
 // Recovers a copy's relay paths from its message.
 import extra/mime { Headers, Part }
+import ./newlines { line_endings }
 import ./parts
 import ./received
-import ./relay { Damage, Evidence, Hop, RelayPath }
+import ./relay { Evidence, Hop, parse_call }
 
 pub fn evidence_in(headers: Headers, logs: [Part]) -> Evidence {
   var evidence = Evidence {}
-  note(edit evidence, :trace, trace_hops(headers))
-  for log in logs { note(edit evidence, :hop_log, logged_hops(log)) }
+  evidence.add(:trace, trace_hops(headers))
+  for log in logs { evidence.add(:hop_log, logged_hops(log)) }
   evidence
-}
-
-// `hops` is none if the source is damaged. A source that lists no hops says nothing of the route.
-pub fn note(edit evidence: Evidence, source: Damage, take hops: List<Hop>?) {
-  match take hops {
-    some(listed) => if not listed.is_empty() { evidence.paths.push(RelayPath { hops: listed }) }
-    none => evidence.damage.push_unique(source)
-  }
 }
 
 // Received headers only stand in for X-Gateway-Trace, since a gateway that writes both would have
@@ -26,7 +19,10 @@ fn trace_hops(headers: Headers) -> List<Hop>? {
   if not listed.is_empty() { return listed }
 
   var hops = List<Hop>()
-  for call in received.radio_receivers(headers) { hops.push(try hop(try call, true)) }
+  for call in received.radio_receivers(headers) {
+    hops.push(Hop { call: try parse_call(try call), is_used: true })
+  }
+
   hops
 }
 
@@ -38,7 +34,8 @@ fn gateway_hops(headers: Headers) -> List<Hop>? {
     if value.is_empty() { continue }
     for item in (try value.utf8()).split(',') {
       marked = item.trim()
-      hops.push(try hop(marked.trim_suffix("*"), marked.ends_with("*")))
+      call = try parse_call(marked.trim_suffix("*"))
+      hops.push(Hop { call, is_used: marked.ends_with("*") })
     }
   }
 
@@ -63,7 +60,7 @@ pub fn is_hop_log(part: Part) -> Bool {
 // Reads lines such as "K1ABC used 14:02Z". What follows the second word is a remark.
 fn logged_hops(log: Part) -> List<Hop>? {
   _ = try parts.decoded(log)
-  text = log.text_lossy()  // A remark may be in any charset, and `hop` refuses a garbled call.
+  text = log.text_lossy()  // A remark may be in any charset, and a garbled call is refused.
 
   var hops = List<Hop>()
   for line in text.trim_prefix("\u{feff}").split_in(line_endings) {
@@ -75,17 +72,8 @@ fn logged_hops(log: Part) -> List<Hop>? {
       else => return none
     }
 
-    hops.push(try hop(call, is_used))
+    hops.push(Hop { call: try parse_call(call), is_used })
   }
 
   hops
-}
-
-pub const line_endings = ascii_set("\r\n")
-
-// A hop may also be an alias, such as WIDE2-1, or a full address, such as W1GW.#CT.USA.
-pub fn hop(call: Str, is_used: Bool) -> Hop? {
-  is_call = call.bytes.any(byte => byte.is_letter() or byte.is_digit())
-    and call.bytes.all(byte => byte.is_letter() or byte.is_digit() or "-/.#_".has(byte))
-  if is_call { Hop { call: call.upper_ascii(), is_used } } else { none }
 }

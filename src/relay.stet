@@ -4,6 +4,13 @@
 // The call is in upper case.
 pub data Hop { call: Text, is_used: Bool }
 
+// A call may also be an alias, such as WIDE2-1, or a full address, such as W1GW.#CT.USA.
+pub fn parse_call(word: Str) -> Text? {
+  is_call = word.bytes.any(byte => byte.is_letter() or byte.is_digit())
+    and word.bytes.all(byte => byte.is_letter() or byte.is_digit() or "-/.#_".has(byte))
+  if is_call { word.upper_ascii() } else { none }
+}
+
 // An alias, such as WIDE2-1, asks for a relay without naming a station.
 fn is_alias(call: Str) -> Bool {
   ["WIDE", "TRACE", "RELAY"].any(word => {
@@ -68,12 +75,21 @@ fn without_unused_aliases(hops: [Hop]) -> List<Hop> {
   hops.filter(hop => not hop.is_unused_alias())
 }
 
-// A trace, a hop log or a block of routing lines that's there, but can't be read.
-pub type Damage = trace | hop_log | routing_lines
+// Where a message may give a path.
+pub type Source = trace | hop_log | routing_lines
 
 // All that one copy says about its route: a path from its trace headers, one from each hop log,
-// and one from each block of routing lines.
-pub data Evidence { paths: List<RelayPath> = [], damage: List<Damage> = [] }
+// and one from each block of routing lines. `damage` has the sources that are there, but can't be
+// read.
+pub data Evidence { paths: List<RelayPath> = [], damage: List<Source> = [] }
+
+// `hops` is none if the source is damaged. A source that lists no hops says nothing of the route.
+pub fn Evidence.add(edit self, source: Source, take hops: List<Hop>?) {
+  match take hops {
+    some(listed) => if not listed.is_empty() { @paths.push(RelayPath { hops: listed }) }
+    none => @damage.push_unique(source)
+  }
+}
 
 // A copy took just one route, so all its paths have to name the same used hops.
 pub fn Evidence.agrees(self) -> Bool {

@@ -12,7 +12,7 @@ test "paths agree if they differ only in their unused hops" {
 test "a copy confirms nothing if its paths disagree, or one is void or damaged" {
   other = path_of(each("A*", "B* A*", "A* C*", "A* B* C*", "A* X B*"))
   expect not Evidence { paths: [path_of("A* B*"), other] }.is_sound()
-  expect not Evidence { paths: [path_of("A* B*")], damage: [each(Damage.all)] }.is_sound()
+  expect not Evidence { paths: [path_of("A* B*")], damage: [each(Source.all)] }.is_sound()
 }
 
 test "an alias is one of three words, then perhaps a digit, then perhaps a dash and a digit" {

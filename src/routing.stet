@@ -1,8 +1,8 @@
 // Reads the lines that packet bulletin boards add above a text, such as "R:270105/1455Z @:N2XYZ".
 import time
 import unicode
-import ./hops
-import ./relay { Hop, lists_used_after_unused }
+import ./newlines { first_line }
+import ./relay { Hop, lists_used_after_unused, parse_call }
 
 // What one board's line says. The time is none if it's unknown.
 pub data Stamp { call: Text, time: Moment? }
@@ -26,11 +26,6 @@ pub fn find_block(text: Str) -> (List<Str>, Str)? {
 
 fn begins_block(line: Str) -> Bool { line.bytes is ['R', ':', '0'..='9', ..] }
 
-fn first_line(text: Str) -> (Str, Str) {
-  (line, below) = text.cut_in(hops.line_endings)
-  (line, text[line.size..].strip_prefix("\r\n") else below else "")
-}
-
 // The stamps are in order of travel, from the bottom line up. There are none if any line is
 // damaged.
 pub fn stamps_in(lines: [Str]) -> List<Stamp>? {
@@ -48,7 +43,7 @@ fn stamp_in(line: Str) -> Stamp? {
 
   (board, _remark) = rest.trim_start_chars(spaces).cut_in(spaces)
   (call, _) = (try address_in(board)).cut('.')
-  Stamp { call: (try hops.hop(call, true)).call, time: if clock == zoned { none } else { time } }
+  Stamp { call: try parse_call(call), time: if clock == zoned { none } else { time } }
 }
 
 // Reads "@:ADDRESS" or "DIGITS@ADDRESS".

@@ -3,6 +3,7 @@
 // the middle of a line. Each would hide its message inside the one before.
 import zone
 import extra/mbox
+import ./newlines { line_endings }
 
 // `rest` runs from the start of a line. Some exports don't quote the From lines of a body, so it
 // takes more than that word to begin a message.
@@ -112,8 +113,6 @@ pub fn with_known_first_line(opening: [u8]) -> List<u8> {
   (before_cr, after_cr) = line["From ".size..].cut('\r')
   concat(["From - ", before_cr, after_cr else [], rest[line.size..]])
 }
-
-const line_endings = ascii_set("\r\n")
 
 // `stored` begins with a separator line of its own, which doesn't count.
 spec fn is_separator_at(stored: [u8], at: Int) -> Bool {
