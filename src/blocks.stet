@@ -2,26 +2,26 @@
 import extra/mime { Part }
 import ./newlines { ending_count, line_endings }
 import ./pieces
-import ./routing { Stamp }
+import ./routing { RoutingLine }
 import ./wording { Wording }
 
-pub type Block = absent | damaged | readable(List<Stamp>)
+pub type Block = absent | damaged | readable(List<RoutingLine>)
 
 // `bytes` are the part's body with its transfer encoding undone. The wording leaves out a readable
 // block, and keeps any other.
 pub fn take_off(part: Part, take bytes: List<u8>) -> (Block, Wording) {
   text = part.text_lossy()
   (lines, rest) = routing.find_block(text) else return (:absent, Wording.of(text, bytes))
-  stamps = routing.stamps_in(lines) else return (:damaged, Wording.of(text, bytes))
+  parsed = routing.parse_lines(lines) else return (:damaged, Wording.of(text, bytes))
 
   // The rest is decoded afresh, since a remark may have swayed the guess at an unnamed charset.
   if bytes_of_rest(part, bytes, text, rest) is some(own) {
-    return (:readable(stamps), Wording.of(pieces.text_of(part, own), own))
+    return (:readable(parsed), Wording.of(pieces.text_of(part, own), own))
   }
 
   // Only a noisy text needs its bytes. There, noise may have run a remark into the lines below it.
   if text.contains("\u{fffd}") { return (:damaged, Wording.of(text, bytes)) }
-  (:readable(stamps), Wording.of(rest, []))
+  (:readable(parsed), Wording.of(rest, []))
 }
 
 // The bytes that would have been sent for `rest` alone, which is the end of `text`. Returns none if

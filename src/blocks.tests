@@ -67,7 +67,7 @@ fn expect_no_trace(charset: Charset, ending: Ending, remarks: [List<Piece>], lin
   block = remarks.flat_map(remark => start + charset.line(remark) + line_end)
   body = lines.map(line => charset.line(line)).join(line_end)
   (found, wording, _) = taken_off(charset.label, concat([charset.mark, block, line_end, body]))
-  expect found is :readable(stamps) and stamps.size == remarks.size
+  expect found is :readable(parsed) and parsed.size == remarks.size
   expect wording == taken_off(charset.label, concat([charset.mark, body])).2
 }
 

@@ -30,9 +30,9 @@ pub fn read(root: Part, station: Str, reads_blocks: Bool) -> Contents {
     match block {
       :absent => {}
       :damaged => evidence.add(:routing_lines, none)
-      :readable(stamps) => {
-        evidence.add(:routing_lines, routing.hops_of(stamps, station))
-        legs.append(routing.legs_of(stamps))
+      :readable(lines) => {
+        evidence.add(:routing_lines, routing.hops_of(lines, station))
+        legs.append(routing.legs_of(lines))
       }
     }
   }

@@ -96,14 +96,19 @@ pub fn mailbox_of(mails: [Sent?]) -> Text {
 }
 
 fn message_of(sent: Sent) -> Text {
-  stamp = if sent.minute is some(m) { "Received: by home; 5 Jan 2027 09:{m} -0500\n" } else { "" }
+  received = if sent.minute is some(m) {
+    "Received: by home; 5 Jan 2027 09:{m} -0500\n"
+  } else {
+    ""
+  }
+
   damage = if sent.is_trace_damaged { ",?" } else { "" }
   logs = sent.logs.map(log => "--x\nContent-Type: text/x-hop-log\n\n{log_text(log, sent.trace)}\n")
   files = sent.files.map(file => "--x\nContent-Type: {file.part}\n")
   lines = block_lines(sent.block)
   top = if lines.is_empty() { "" } else { "{lines.join("\n")}\n\n" }
   mark = if sent.has_mark { "\u{feff}" } else { "" }
-  "{mark}{sent.separator.line}\n{stamp}"
+  "{mark}{sent.separator.line}\n{received}"
     + "X-Bulletin-Number: {sent.id.number}\nX-Origin-Station: {sent.id.station}\n"
     + "X-Gateway-Trace: {spelled(calls(sent.trace))}{damage}\nContent-Type: multipart/mixed; boundary=x\n\n"
     + "--x\nContent-Type: text/plain; charset=utf-8\n"

@@ -5,7 +5,7 @@ import ./newlines { first_line }
 import ./relay { Hop, lists_used_after_unused, parse_call }
 
 // What one board's line says. The time is none if it's unknown.
-pub data Stamp { call: Text, time: Moment? }
+pub data RoutingLine { call: Text, time: Moment? }
 
 // Returns the lines of the block at the top of `text`, and all that's below its closing blank line.
 pub fn find_block(text: Str) -> (List<Str>, Str)? {
@@ -26,15 +26,14 @@ pub fn find_block(text: Str) -> (List<Str>, Str)? {
 
 fn begins_block(line: Str) -> Bool { line.bytes is ['R', ':', '0'..='9', ..] }
 
-// The stamps are in order of travel, from the bottom line up. There are none if any line is
-// damaged.
-pub fn stamps_in(lines: [Str]) -> List<Stamp>? {
-  var stamps = List<Stamp>()
-  for line in reverse lines { stamps.push(try stamp_in(line)) }
-  stamps
+// Returns them in order of travel, from the bottom up, or none if any is damaged.
+pub fn parse_lines(lines: [Str]) -> List<RoutingLine>? {
+  var parsed = List<RoutingLine>()
+  for line in reverse lines { parsed.push(try parse_line(line)) }
+  parsed
 }
 
-fn stamp_in(line: Str) -> Stamp? {
+fn parse_line(line: Str) -> RoutingLine? {
   (heading, some(rest)) = line.cut_in(spaces) else return none
   (date, some(zoned)) = (try heading.strip_prefix("R:")).cut('/') else return none
   clock = zoned.strip_suffix("Z") else zoned.strip_suffix("z") else zoned
@@ -43,7 +42,7 @@ fn stamp_in(line: Str) -> Stamp? {
 
   (board, _remark) = rest.trim_start_chars(spaces).cut_in(spaces)
   (call, _) = (try address_in(board)).cut('.')
-  Stamp { call: try parse_call(call), time: if clock == zoned { none } else { time } }
+  RoutingLine { call: try parse_call(call), time: if clock == zoned { none } else { time } }
 }
 
 // Reads "@:ADDRESS" or "DIGITS@ADDRESS".
@@ -61,24 +60,24 @@ fn moment_of(date: Int, clock: Int) -> Moment? {
 
 const spaces = ascii_set(" \t")
 
-spec fn begins_at(stamps: [Stamp], station: Str) -> Bool {
-  stamps.size > 0 and unicode.fold_full(stamps[0].call) == unicode.fold_full(station)
+spec fn begins_at(lines: [RoutingLine], station: Str) -> Bool {
+  lines.size > 0 and unicode.fold_full(lines[0].call) == unicode.fold_full(station)
 }
 
 // A trace doesn't list the sender, so the bulletin's own station isn't the first hop here either.
-pub fn hops_of(stamps: [Stamp], station: Str) -> List<Hop> {
+pub fn hops_of(lines: [RoutingLine], station: Str) -> List<Hop> {
   // It's a used hop for each line in turn, and only the sender's, at the bottom, is left out.
-  claim result.size == stamps.size - if begins_at(stamps, station) { 1 } else { 0 }
+  claim result.size == lines.size - if begins_at(lines, station) { 1 } else { 0 }
   claim every at, hop in result {
-    hop.is_used and hop.call == stamps[stamps.size - result.size + at].call
+    hop.is_used and hop.call == lines[lines.size - result.size + at].call
   }
 
   claim not lists_used_after_unused(result)
 
   is_sender =
-    stamps.first() is some(first) and unicode.fold_full(first.call) == unicode.fold_full(station)
-  relays = if is_sender { stamps[1..] } else { stamps }
-  relays.map(stamp => Hop { call: stamp.call, is_used: true })
+    lines.first() is some(first) and unicode.fold_full(first.call) == unicode.fold_full(station)
+  relays = if is_sender { lines[1..] } else { lines }
+  relays.map(line => Hop { call: line.call, is_used: true })
 }
 
 // The time from one board's line to the next, which is negative if their clocks run backward.
@@ -86,7 +85,7 @@ pub data Leg { from: Text, to: Text, duration: Duration }
 
 pub fn Leg.is_backward(self) -> Bool { @duration < 0s }
 
-spec fn joins(leg: Leg, lower: Stamp, upper: Stamp) -> Bool {
+spec fn joins(leg: Leg, lower: RoutingLine, upper: RoutingLine) -> Bool {
   leg.from == lower.call
     and leg.to == upper.call
     and lower.time is some(start)
@@ -95,14 +94,14 @@ spec fn joins(leg: Leg, lower: Stamp, upper: Stamp) -> Bool {
 }
 
 // The legs are in order of travel. A line with no known time is in none, and none skips over it.
-pub fn legs_of(stamps: [Stamp]) -> List<Leg> {
+pub fn legs_of(lines: [RoutingLine]) -> List<Leg> {
   claim every leg: Leg {
-    result.has(leg) == any at in 1..stamps.size { joins(leg, stamps[at - 1], stamps[at]) }
+    result.has(leg) == any at in 1..lines.size { joins(leg, lines[at - 1], lines[at]) }
   }
 
   var legs = List<Leg>()
-  for at in 1..stamps.size {
-    (from, to) = (stamps[at - 1], stamps[at])
+  for at in 1..lines.size {
+    (from, to) = (lines[at - 1], lines[at])
     if from.time is some(start) and to.time is some(end) {
       legs.push(Leg { from: from.call, to: to.call, duration: end - start })
     }

@@ -20,14 +20,14 @@ test "a text has no block unless its first line that isn't blank begins with R: 
 test "a routing line gives a call and a time, whatever else is in its address and its remark" {
   board = each("@:", "4@", "{"9".repeat(30)}@") + each("K1ABC-7", "k1abc-7")
   rest = each("", ".", ".#CT.USA", ".\u{fffd}@?", " #:1 @:N2XYZ", "\t[\u{fffd}]", " ")
-  expect stamp_in("R:270105/1455{each("Z", "z")}{each(" ", "\t", " \t ")}{board}{rest}")
-    == Stamp { call: "K1ABC-7", time: time.parse("2027-01-05T14:55:00Z") }
+  expect parse_line("R:270105/1455{each("Z", "z")}{each(" ", "\t", " \t ")}{board}{rest}")
+    == RoutingLine { call: "K1ABC-7", time: time.parse("2027-01-05T14:55:00Z") }
 }
 
 test "a routing line's time runs from 2000 to 2099" {
   (written, meant) =
     each(("000229/0000Z", "2000-02-29T00:00:00Z"), ("991231/2359Z", "2099-12-31T23:59:00Z"))
-  expect stamp_in("R:{written} @:A") == Stamp { call: "A", time: time.parse(meant) }
+  expect parse_line("R:{written} @:A") == RoutingLine { call: "A", time: time.parse(meant) }
 }
 
 test "a time is unknown if it lacks its Z or doesn't exist" {
@@ -41,7 +41,7 @@ test "a time is unknown if it lacks its Z or doesn't exist" {
     "270105/2400Z",
     "270105/1460Z",
   )
-  expect stamp_in("R:{written} @:A") == Stamp { call: "A", time: none }
+  expect parse_line("R:{written} @:A") == RoutingLine { call: "A", time: none }
 }
 
 test "one damaged line spoils its block" {
@@ -54,13 +54,13 @@ test "one damaged line spoils its block" {
       + boards.map(board => "R:270105/1455Z {board}")
   )
   whole = "R:270105/1455Z @:A"
-  expect stamps_in([whole, line]) is none and stamps_in([line, whole]) is none
+  expect parse_lines([whole, line]) is none and parse_lines([line, whole]) is none
 }
 
 // `calls` are from the top line down.
 fn hops_from(calls: Str, station: Str) -> List<Hop> {
   lines = calls.words().map(call => "R:270105/1455Z @:{call}.USA")
-  hops_of(stamps_in(lines.map(line => line[..])) else panic("each line is whole"), station)
+  hops_of(parse_lines(lines.map(line => line[..])) else panic("each line is whole"), station)
 }
 
 test "the hops are read from the bottom up, and only the bottom line can be the sender's" {

@@ -24,7 +24,7 @@ test "a record lists its paths, and keeps a copy whose trace is damaged" with sc
 }
 
 test "a radio hop may say via in place of with" with scenarios {
-  stamps = [
+  values = [
     "by W3QRS with AX25; Tue, 5 Jan 2027 14:05:00 +0000\n"
       + "Received: by N2XYZ via AX25; Tue, 5 Jan 2027 14:03:00 +0000\n"
       + "Received: by K1ABC with AX25; Tue, 5 Jan 2027 14:01:00 +0000",
@@ -33,7 +33,7 @@ test "a radio hop may say via in place of with" with scenarios {
     "from K1ABC via AX25; Tue, 5 Jan 2027 14:12:00 +0000\n"
       + "Received: by K1ABC with AX25; Tue, 5 Jan 2027 14:10:00 +0000",
   ]
-  contents = stamps.map(stamp => mail("Received: {stamp}\n\nShelter open.", at: "14:15")).join("")
+  contents = values.map(value => mail("Received: {value}\n\nShelter open.", at: "14:15")).join("")
   report = """
     Bulletin 42 from W1AW: 3 copies
       Earliest arrival: 2027-01-05T14:05:00Z (message 1)
