@@ -75,8 +75,7 @@ After the rules that must always hold, this page has only those that SPEC.md and
   that change the direction of text. Each line of text that has one is shown again after `As sent:`,
   as its UTF-8 bytes. In a noisy part whose charset isn't UTF-8, it may also be shown as it was sent.
 - A part is blank if it has only ASCII white space: as it stands, once its transfer encoding is
-  undone, or in its charset. Damaged base64 isn't blank. A no-break space is text, so the HTML beside
-  a plain version that has only that isn't compared.
+  undone, or in its charset. Damaged base64 isn't blank.
 - The version of a body that's compared is the plain one, unless it's blank. HTML and other marked-up
   text is compared and shown as its source.
 - A part of a `multipart/alternative` is another version of the body, whatever its type, if another
@@ -98,9 +97,7 @@ After the rules that must always hold, this page has only those that SPEC.md and
   a message if a header field is below it. The message before it is then cut short, so one that a
   sender forges this way always leaves a sign. It's only a quotation after nothing but `>`, spaces and
   tabs, or after a field name that ends in `-Line` or `-From`.
-- `Content-Length` is ignored, since a sender could use it to hide the next message. So in an export
-  that doesn't quote `From ` lines (mutt, Dovecot), a body line such as `From 14:00 on 7 Jan 2027`, or
-  `From W1AW` above `To: All`, ends its message early, and the rest is read as another message.
+- `Content-Length` is ignored, since a sender could use it to hide the next message.
 - One blank line at the end of a message belongs to the mailbox, and isn't part of its body.
 
 ## Uuencoded files

@@ -29,11 +29,17 @@ pub fn expect_report(contents: Str, report: Str, exit_code: Int = 0, args: Str =
   })
 }
 
-const example_mailbox: [u8] = embed "../examples/net.mbox"
-const example_report: [u8] = embed "../examples/net.report"
+const examples = embed "../examples/"
 
-test "the example in README.md" with scenarios {
-  expect_report(example_mailbox.utf8_lossy(), example_report.utf8_lossy().trim_end(), exit_code: 1)
+fn example(name: Str) -> Text {
+  (_, contents) = examples.first_where(file => file.0 == name) else panic("no such example")
+  contents.utf8_lossy()
+}
+
+test "each example in README.md gives the report that's shown" with scenarios {
+  (name, args, exit_code) =
+    each(("net", "net.mbox", 1), ("aliases", with_brief, 0), ("boards", with_bbs, 0))
+  expect_report(example("{name}.mbox"), example("{name}.report").trim_end(), exit_code, args)
 }
 
 test "a dash reads standard input" with scenarios {
